@@ -1,0 +1,56 @@
+// The exact decimals that callers use, and their conversions to and from fixed point.
+
+import ./fixed { Fixed, one }
+
+// A whole number of nanometres.
+pub type Metres = Decimal(9)
+
+pub type Radians = Decimal(15)
+
+pub data Point { x: Metres, y: Metres }
+
+pub const nanometre = Metres.units(1)
+
+// The grid runs this far each way from its origin. The square of its diagonal just fits in an Area.
+pub const max_coordinate: Metres = 250_000_000
+
+const steps_per_metre = Metres(1).units
+const steps_per_radian = Radians(1).units
+const pi: Fixed = 0x3_243f_6a88_85a3_08d3_1319_8a2e
+
+pub fn Point.is_on_grid(self) -> Bool {
+  -max_coordinate <= @x <= max_coordinate and -max_coordinate <= @y <= max_coordinate
+}
+
+pub fn from_metres(length: Metres) -> Fixed {
+  steps = length.units
+  one * (steps / steps_per_metre) + one * (steps % steps_per_metre) / steps_per_metre
+}
+
+pub fn from_radians(angle: Radians) -> Fixed {
+  Fixed(
+    i128(one).mul_div(angle.units, steps_per_radian, :half_even)
+      else panic("any angle is under 2^14")
+  )
+}
+
+// One over a length, which is the curvature of a circle with that radius.
+pub fn reciprocal(radius: Metres) -> Fixed {
+  require radius > 0
+
+  one * steps_per_metre / radius.units
+}
+
+pub fn to_metres(length: Fixed) -> Metres { Metres.units(nearest_step(length, steps_per_metre)) }
+pub fn to_radians(angle: Fixed) -> Radians { Radians.units(nearest_step(angle, steps_per_radian)) }
+
+// The same direction, as an angle from -pi to pi.
+pub fn wrap_angle(angle: Fixed) -> Fixed {
+  if -pi <= angle <= pi { return angle }
+  Fixed(i128(angle + pi).floor_mod(i128(pi * 2))) - pi
+}
+
+// The lowest 32 bits are dropped to make room for the product. They're far smaller than any step.
+fn nearest_step(value: Fixed, steps_per_unit: Int) -> Int {
+  Int(((i128(value) >> 32) * steps_per_unit + (i128(1) << 63)) >> 64)
+}
