@@ -1,0 +1,23 @@
+// Positions and directions in the plane, in fixed point.
+
+import ./fixed { Area, Fixed, Fraction, area }
+import ./units { Point, from_metres, to_metres }
+
+pub data Vector { x: Fixed = 0, y: Fixed = 0 }
+
+pub fn Vector.from_point(point: Point) -> Vector {
+  Vector { x: from_metres(point.x), y: from_metres(point.y) }
+}
+
+pub fn Vector.to_point(self) -> Point { Point { x: to_metres(@x), y: to_metres(@y) } }
+
+pub fn Vector.plus(self, other: Vector) -> Vector { Vector { x: @x + other.x, y: @y + other.y } }
+
+pub fn Vector.times(self, by: Fixed) -> Vector { Vector { x: @x.times(by), y: @y.times(by) } }
+
+pub inline fn Vector.scaled(self, by: Fraction) -> Vector {
+  Vector { x: @x.scaled(by), y: @y.scaled(by) }
+}
+
+// Turned a right angle anticlockwise. As a complex number, that's multiplied by i.
+pub fn Vector.left(self) -> Vector { Vector { x: -@y, y: @x } }
