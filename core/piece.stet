@@ -1,0 +1,88 @@
+// A piece of road as its plans give it, and how it's split so that its series converge quickly.
+
+import ./fixed { Fixed }
+import ./series { Sweep }
+import ./units { Metres, from_metres, reciprocal }
+
+// On a tighter curve, the smallest step along the road would turn it by more than a microradian.
+pub const min_radius: Metres = 0.001
+
+// The most that a piece's length can be, as a multiple of its tightest radius. That many radians is
+// about as much as a Radians can hold.
+pub const max_turn = 9_000
+
+// A series' rounding errors grow with its length. Up to this, they stay below an Area's last bit.
+const max_part_length: Metres = 4_096
+
+// Which way a road is turning at some point, and with what radius.
+pub type Bend = straight | left(Metres) | right(Metres)
+
+// The curvature changes steadily with distance, from the first bend to the second.
+pub data Piece { length: Metres, start: Bend, end: Bend }
+
+// A part of a piece that one series can cover.
+pub data Part { length: Metres, sweep: Sweep }
+
+pub fn Piece.straight(length: Metres) -> Piece {
+  Piece { length, start: :straight, end: :straight }
+}
+
+pub fn Piece.arc(length: Metres, bend: Bend) -> Piece { Piece { length, start: bend, end: bend } }
+
+pub fn Piece.spiral(length: Metres, start: Bend, end: Bend) -> Piece {
+  Piece { length, start, end }
+}
+
+pub fn is_too_tight(piece: Piece) -> Bool {
+  [piece.start, piece.end].any(bend => match bend {
+    :straight => false
+    :left(radius) | :right(radius) => {
+      radius < min_radius or piece.length.units > i128(radius.units) * max_turn
+    }
+  })
+}
+
+// Walks along the piece, and halves its stride whenever the next part would converge slowly. That
+// can't go on forever, since a part that's a nanometre long turns by a microradian at most.
+pub fn split(piece: Piece) -> List<Part> {
+  require piece.length > 0, not is_too_tight(piece)
+
+  var parts = List<Part>(), done: Metres = 0, stride = piece.length
+  while done < piece.length {
+    if part_at(piece, done, min(stride, piece.length - done)) is some(next) {
+      parts.push(next)
+      done += next.length
+    } else {
+      stride = stride.div(2, :up)
+    }
+  }
+
+  parts
+}
+
+// Returns none if one series can't cover this much.
+fn part_at(piece: Piece, from: Metres, length: Metres) -> Part? {
+  if length > max_part_length { return none }
+
+  sweep = Sweep {
+    start_rate: curvature_at(piece, from).times(from_metres(length)),
+    end_rate: curvature_at(piece, from + length).times(from_metres(length)),
+  }
+
+  if sweep.converges_quickly() { Part { length, sweep } } else { none }
+}
+
+fn curvature_at(piece: Piece, distance: Metres) -> Fixed {
+  change = i128(curvature(piece.end) - curvature(piece.start))
+  so_far = change.mul_div(distance.units, piece.length.units, :half_even)
+    else panic("the distance is within the piece")
+  curvature(piece.start) + Fixed(so_far)
+}
+
+fn curvature(bend: Bend) -> Fixed {
+  match bend {
+    :straight => 0
+    :left(radius) => reciprocal(radius)
+    :right(radius) => -reciprocal(radius)
+  }
+}
