@@ -1,0 +1,80 @@
+// A part of a piece, laid on the grid.
+
+import ./fixed { Fixed, Fraction, ratio, whole }
+import ./piece { Part }
+import ./series { Series, Sweep, direction_of }
+import ./units { Metres, Point, Radians, from_metres, from_radians, to_radians, wrap_angle }
+import ./vector { Vector }
+
+// A heading is measured anticlockwise from the x axis.
+pub data Pose { point: Point, heading: Radians }
+
+// A pose at full precision, and how far along the road it is. It's what each segment hands to the
+// next, so rounding to nanometres never builds up.
+pub data Joint { station: Metres, position: Vector, direction: Vector, heading: Fixed }
+
+pub fn Joint.first(pose: Pose) -> Joint {
+  heading = wrap_angle(from_radians(pose.heading))
+  position = Vector.from_point(pose.point)
+  Joint { station: 0, position, direction: direction_of(heading), heading }
+}
+
+pub fn Joint.pose(self) -> Pose {
+  Pose { point: @position.to_point(), heading: to_radians(@heading) }
+}
+
+pub type Segment {
+  pub readonly piece: Size,
+  pub readonly start: Joint,
+  pub readonly length: Metres,
+  pub readonly fixed_length: Fixed,
+  pub readonly sweep: Sweep,
+  series: Series,
+}
+
+pub fn Segment.new(piece: Size, start: Joint, shape: Part) -> Segment {
+  fixed_length = from_metres(shape.length)
+  series = Series.new(start.direction, shape.sweep, fixed_length)
+  Segment { piece, start, length: shape.length, fixed_length, sweep: shape.sweep, series }
+}
+
+pub fn Segment.end(self) -> Joint {
+  Joint {
+    station: @start.station + @length,
+    position: @position_at(whole),
+    direction: @series.end_direction,
+    heading: @heading_at(whole),
+  }
+}
+
+pub fn Segment.fraction_at(self, station: Metres) -> Fraction {
+  ratio((station - @start.station).units, @length.units)
+}
+
+pub fn Segment.pose_at(self, at: Fraction) -> Pose {
+  Pose { point: @position_at(at).to_point(), heading: to_radians(@heading_at(at)) }
+}
+
+// The lowest and highest corners of a rectangle that holds the whole curve.
+pub fn Segment.corners(self) -> (Vector, Vector) {
+  (a, b) = (@start.position, @position_at(whole))
+
+  // A curve strays from its chord by at most an eighth of its greatest second derivative.
+  bulge = @fixed_length.times(@sweep.fastest_rate()) / 8
+  low = Vector { x: min(a.x, b.x) - bulge, y: min(a.y, b.y) - bulge }
+  high = Vector { x: max(a.x, b.x) + bulge, y: max(a.y, b.y) + bulge }
+  (low, high)
+}
+
+pub fn Segment.is_on_grid(self) -> Bool {
+  (low, high) = @corners()
+  low.to_point().is_on_grid() and high.to_point().is_on_grid()
+}
+
+pub fn Segment.position_at(self, at: Fraction) -> Vector {
+  @start.position.plus(@series.offset_at(at))
+}
+
+fn Segment.heading_at(self, at: Fraction) -> Fixed {
+  wrap_angle(@start.heading + @sweep.turn_at(at))
+}

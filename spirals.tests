@@ -1,0 +1,65 @@
+const origin = Pose { point: Point { x: 0, y: 0 }, heading: 0 }
+
+// A left-hand bend of 200 m radius, with a spiral into it and another out of it.
+const bend = [
+  Piece.straight(100),
+  Piece.spiral(80, :straight, :left(200)),
+  Piece.arc(120, :left(200)),
+  Piece.spiral(80, :left(200), :straight),
+]
+
+fn point(x: Metres, y: Metres) -> Point { Point { x, y } }
+
+test "a straight is exact, and has nothing beyond its ends" {
+  road = Road.new(origin, [Piece.straight(10_000)])
+  expect road.pose_at(0) == origin
+  expect road.pose_at(7_654.321000001)?.point == point(7_654.321000001, 0)
+  expect road.pose_at(10_000)?.point == point(10_000, 0)
+  expect road.pose_at(-0.000000001) is none
+  expect road.pose_at(10_000.000000001) is none
+}
+
+test "an arc follows the sine and cosine" {
+  road = Road.new(origin, [Piece.arc(400, :right(100))])
+  expect road.pose_at(100) == Pose { point: point(84.147098481, -45.969769413), heading: -1 }
+  expect road.pose_at(400)?.heading == 2.283185307179586
+}
+
+// The integrals of cos(t^2) and sin(t^2) from 0 to 1 are 0.9045242379... and 0.3102683017...
+test "a spiral follows the Fresnel integrals" {
+  road = Road.new(origin, [Piece.spiral(1, :straight, :left(0.5))])
+  expect road.pose_at(1) == Pose { point: point(0.904524238, 0.310268302), heading: 1 }
+}
+
+test "spans say where each piece lies" {
+  road = Road.new(origin, bend)
+  expect road.spans.map(span => span.start_station) == [0, 100, 180, 300]
+  expect road.spans.map(span => span.end.heading) == [0, 0.2, 0.8, 1]
+  for span in road.spans {
+    expect road.pose_at(span.start_station) == span.start
+    expect road.pose_at(span.end_station) == span.end
+  }
+}
+
+test "a refusal names the piece at fault" {
+  good = Piece.straight(10)
+  expect Road.new(origin, []) fails :no_pieces
+  expect Road.new(origin, [good, Piece.straight(each(0, -1))]) fails :no_length(1)
+  expect Road.new(origin, [good, good, Piece.arc(1, :left(0.0009))]) fails :too_tight(2)
+  expect Road.new(origin, [good, Piece.arc(9_001, :left(1))]) fails :too_tight(1)
+  expect Road.new(origin, [Piece.arc(5_000_000_000, :left(1_000_000)); 2]) fails :too_long(1)
+}
+
+test "a road may reach the edge of the grid, but not cross it" {
+  near_edge = Pose { point: point(max_coordinate - 10, -max_coordinate), heading: 0 }
+  expect Road.new(near_edge, [Piece.straight(10)]) succeeds
+  expect Road.new(near_edge, [Piece.straight(10), Piece.straight(0.000000001)]) fails :leaves_grid(
+    1
+  )
+  expect Road.new(near_edge, [Piece.straight(9_000_000_000)]) fails :leaves_grid(0)
+  expect Road.new(Pose { ..origin, point: point(0, -9_000_000_000) }, bend) fails :leaves_grid(0)
+
+  // Both ends of this arc are on the grid, but its middle isn't.
+  dipping = Pose { point: point(0, -max_coordinate), heading: -0.1 }
+  expect Road.new(dipping, [Piece.arc(30, :left(100))]) fails :leaves_grid(0)
+}
