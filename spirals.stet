@@ -88,6 +88,19 @@ pub fn Road.pose_at(self, station: Metres) -> Pose? {
   segment.pose_at(segment.fraction_at(station))
 }
 
+// No position or distance that this road returns is further than this from the true one. It's 2 nm,
+// unless the road is absurdly long. It covers the arithmetic, and not the survey.
+pub fn Road.error_bound(self) -> Metres {
+  // Rounding an answer, and cutting a search short, cost under a nanometre together.
+  rounding = units.nanometre
+
+  // The first joint and each segment are off by under 2^-82 m, and under 2^-82 radians, which
+  // swings the rest of the road. ACCURACY.md works these figures out.
+  reach = i128(@length.units) + Metres(1).units
+  drift = Metres.units(Int((reach * (@segments.size + 1)) >> 82) + 1)
+  rounding + drift
+}
+
 fn check_pieces(pieces: [Piece]) fails Refusal {
   if pieces.is_empty() { fail :no_pieces }
 
