@@ -6,6 +6,9 @@ const fixed_bits = 96
 const area_bits = 68
 const fraction_bits = 62
 
+// A coarse step is 2^-34 m, so that its square is one step of an Area.
+const coarse_shift = fixed_bits - area_bits / 2
+
 // A length in metres, an angle in radians or a plain number, in steps of 2^-96.
 pub type Fixed = distinct i128
 
@@ -38,7 +41,10 @@ pub inline fn Area.scaled(self, by: Fraction) -> Area { Area(fraction_of(i128(se
 pub fn Fixed.abs(self) -> Fixed { max(self, -self) }
 pub fn Area.abs(self) -> Area { max(self, -self) }
 
-// The square root, rounded down to a multiple of 2^-34 m.
+// Rounds down.
+pub fn Fixed.coarse_steps(self) -> Int { Int(i128(self) >> coarse_shift) }
+
+// The square root, rounded down to a coarse step.
 pub fn Area.root(self) -> Fixed {
   require self >= 0
 
@@ -49,7 +55,7 @@ pub fn Area.root(self) -> Fixed {
   var root = i128(1) << ((u128.wrap(square).bit_width() + 1) / 2)
   loop {
     next = (root + square / root) / 2
-    if next >= root { return Fixed(root << (fixed_bits - area_bits / 2)) }
+    if next >= root { return Fixed(root << coarse_shift) }
     root = next
   }
 }
