@@ -4,10 +4,13 @@
 
 pub module
 
+import ./core/bounds { Rectangle, Tree }
 import ./core/piece as plans
+import ./core/search
 import ./core/segment as laid { Joint, Segment }
 import ./core/series
 import ./core/units
+import ./core/vector { Vector }
 
 // A length or a coordinate, as an exact decimal with nine places.
 pub type Metres = units.Metres
@@ -17,6 +20,7 @@ pub type Radians = units.Radians
 
 pub type Point = units.Point
 pub type Pose = laid.Pose
+pub type Side = laid.Side
 pub type Bend = plans.Bend
 pub type Piece = plans.Piece
 
@@ -51,11 +55,28 @@ fn brief(length: Metres) -> Text { length.text().without_trailing_zeros() }
 // Where a piece lies. A station is a distance along the road from its start.
 pub data Span { start_station: Metres, end_station: Metres, start: Pose, end: Pose }
 
+// Where a road comes closest to an obstacle.
+pub data Nearest { piece: Size, station: Metres, pose: Pose, distance: Metres, side: Side }
+
+// Why a question can't be answered.
+pub type QueryError = off_grid(Point) | no_such_piece(Int)
+
+QueryError is Shown {
+  fn text(self) -> Text {
+    match self {
+      :off_grid(point) => "({brief(point.x)}, {brief(point.y)}) is beyond the grid's edge, "
+        + "at {brief(max_coordinate)} m"
+      :no_such_piece(index) => "the road has no piece {index}"
+    }
+  }
+}
+
 // There's one span for each piece.
 pub type Road {
   pub readonly spans: List<Span>,
   pub readonly length: Metres,
   segments: List<Segment>,
+  tree: Tree,
 }
 
 // Lays the pieces end to end. Each sets off with the position and heading that the last ended on.
@@ -76,7 +97,8 @@ pub fn Road.new(start: Pose, pieces: [Piece]) -> Road fails Refusal {
     joint = end
   }
 
-  Road { spans, length: joint.station, segments }
+  tree = Tree.new(segments.map(bounding_rectangle))
+  Road { spans, length: joint.station, segments, tree }
 }
 
 // The position and heading at a station, or none if that's beyond either end of the road. The
@@ -86,6 +108,20 @@ pub fn Road.pose_at(self, station: Metres) -> Pose? {
 
   segment = @segments[@segments.partition_point(each => each.start.station <= station) - 1]
   segment.pose_at(segment.fraction_at(station))
+}
+
+// The closest approach of the whole road. If several places tie, it's always the same one of them.
+pub fn Road.nearest(self, obstacle: Point) -> Nearest fails QueryError {
+  @nearest_among(0, @segments.size, obstacle)
+}
+
+// The closest approach of one piece, even if another comes closer.
+pub fn Road.nearest_on(self, piece: Int, obstacle: Point) -> Nearest fails QueryError {
+  if not (0 <= piece < @spans.size) { fail :no_such_piece(piece) }
+
+  first = @segments.partition_point(segment => segment.piece < piece)
+  end = @segments.partition_point(segment => segment.piece <= piece)
+  @nearest_among(first, end, obstacle)
 }
 
 // No position or distance that this road returns is further than this from the true one. It's 2 nm,
@@ -99,6 +135,26 @@ pub fn Road.error_bound(self) -> Metres {
   reach = i128(@length.units) + Metres(1).units
   drift = Metres.units(Int((reach * (@segments.size + 1)) >> 82) + 1)
   rounding + drift
+}
+
+fn Road.nearest_among(self, first: Size, end: Size, obstacle: Point) -> Nearest fails QueryError {
+  if not obstacle.is_on_grid() { fail :off_grid(obstacle) }
+
+  target = Vector.from_point(obstacle)
+  closest = search.closest(@segments, @tree, first, end, target)
+  segment = @segments[closest.segment]
+  Nearest {
+    piece: segment.piece,
+    station: segment.station_at(closest.at),
+    pose: segment.pose_at(closest.at),
+    distance: units.to_metres(closest.squared_distance.root()),
+    side: segment.side_of(closest.at, target),
+  }
+}
+
+fn bounding_rectangle(segment: Segment) -> Rectangle {
+  (low, high) = segment.corners()
+  Rectangle.around(low, high)
 }
 
 fn check_pieces(pieces: [Piece]) fails Refusal {

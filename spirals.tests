@@ -63,3 +63,43 @@ test "a road may reach the edge of the grid, but not cross it" {
   dipping = Pose { point: point(0, -max_coordinate), heading: -0.1 }
   expect Road.new(dipping, [Piece.arc(30, :left(100))]) fails :leaves_grid(0)
 }
+
+fn beside_straight(x: Metres, y: Metres) -> (Metres, Metres, Side) {
+  nearest = Road.new(origin, [Piece.straight(60), Piece.straight(40)]).nearest(point(x, y))
+  (nearest.station, nearest.distance, nearest.side)
+}
+
+test beside_straight {
+  30, 4             => (30, 4, :left)
+  60.00000001, -2.5 => (60.00000001, 2.5, :right)
+  70, 0             => (70, 0, :in_line)
+  70, 0.000000001   => (70, 0.000000001, :left)
+  -3, 4             => (0, 5, :left)
+  112, 0            => (100, 12, :in_line)
+}
+
+test "a pole at or beside the centre of a ramp that winds 16 times" {
+  road = Road.new(origin, [Piece.arc(2_000, :left(20))])
+  offset: Metres = each(0, 0.000000001, 0.000001, 0.5)
+  expect road.nearest(point(offset, 20)).distance == 20 - offset
+}
+
+test "a pole in the opposite corner of the grid" {
+  corner = Pose { point: point(-max_coordinate, -max_coordinate), heading: 0 }
+  road = Road.new(corner, [Piece.straight(0.000000001)])
+  expect road.nearest(point(max_coordinate, max_coordinate)).distance == 707_106_781.186547524
+}
+
+test "each piece has its own closest approach" {
+  road = Road.new(origin, bend)
+  obstacle = point(220, 30)
+  expect road.nearest(obstacle).piece == 2
+  expect road.nearest_on(2, obstacle) == road.nearest(obstacle)
+  expect [0, 1, 3].map(piece => road.nearest_on(piece, obstacle).station) == [100, 180, 300]
+  expect road.nearest_on(each(-1, 4), obstacle) fails :no_such_piece(_)
+}
+
+test "an obstacle beyond the grid is refused" {
+  beyond = point(0, max_coordinate + 0.000000001)
+  expect Road.new(origin, bend).nearest(beyond) fails :off_grid(_)
+}

@@ -1,10 +1,17 @@
 // A part of a piece, laid on the grid.
 
-import ./fixed { Fixed, Fraction, ratio, whole }
+import ./fixed { Fixed, Fraction, area, ratio, whole }
 import ./piece { Part }
 import ./series { Series, Sweep, direction_of }
-import ./units { Metres, Point, Radians, from_metres, from_radians, to_radians, wrap_angle }
+import ./units {
+  Metres, Point, Radians, from_metres, from_radians, nanometre, to_metres, to_radians, wrap_angle,
+}
 import ./vector { Vector }
+
+const half_nanometre = from_metres(nanometre) / 2
+
+// As the driver sees it. Something that's in line is on the road, or straight beyond an end of it.
+pub type Side = left | right | in_line
 
 // A heading is measured anticlockwise from the x axis.
 pub data Pose { point: Point, heading: Radians }
@@ -49,6 +56,23 @@ pub fn Segment.end(self) -> Joint {
 
 pub fn Segment.fraction_at(self, station: Metres) -> Fraction {
   ratio((station - @start.station).units, @length.units)
+}
+
+pub fn Segment.station_at(self, at: Fraction) -> Metres {
+  @start.station + to_metres(@fixed_length.scaled(at))
+}
+
+// The position, and the direction times the segment's length.
+pub fn Segment.motion_at(self, at: Fraction) -> (Vector, Vector) {
+  (offset, velocity) = @series.motion_at(at)
+  (@start.position.plus(offset), velocity)
+}
+
+pub fn Segment.side_of(self, at: Fraction, other: Vector) -> Side {
+  (position, velocity) = @motion_at(at)
+  leftward = other.minus(position).dot(velocity.left())
+  if leftward.abs() < area(half_nanometre, @fixed_length) { return :in_line }
+  if leftward > 0 { :left } else { :right }
 }
 
 pub fn Segment.pose_at(self, at: Fraction) -> Pose {

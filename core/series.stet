@@ -64,6 +64,17 @@ pub fn Series.offset_at(self, at: Fraction) -> Vector {
   sum
 }
 
+// The offset, and its derivative with respect to u.
+pub fn Series.motion_at(self, at: Fraction) -> (Vector, Vector) {
+  var offset = Vector {}, velocity = Vector {}
+  for term in reverse @terms {
+    sum = offset.plus(term)
+    (offset, velocity) = (sum.scaled(at), velocity.scaled(at).plus(sum))
+  }
+
+  (offset, velocity)
+}
+
 // The cosine and sine of a heading, found by following eight arcs that each turn an eighth of it.
 pub fn direction_of(heading: Fixed) -> Vector {
   require heading.abs() <= max_rate * 8

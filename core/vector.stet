@@ -12,7 +12,8 @@ pub fn Vector.from_point(point: Point) -> Vector {
 pub fn Vector.to_point(self) -> Point { Point { x: to_metres(@x), y: to_metres(@y) } }
 
 pub fn Vector.plus(self, other: Vector) -> Vector { Vector { x: @x + other.x, y: @y + other.y } }
-
+pub fn Vector.minus(self, other: Vector) -> Vector { Vector { x: @x - other.x, y: @y - other.y } }
+pub fn Vector.dot(self, other: Vector) -> Area { area(@x, other.x) + area(@y, other.y) }
 pub fn Vector.times(self, by: Fixed) -> Vector { Vector { x: @x.times(by), y: @y.times(by) } }
 
 pub inline fn Vector.scaled(self, by: Fraction) -> Vector {

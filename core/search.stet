@@ -1,0 +1,130 @@
+// Finds the point of a road that's nearest to an obstacle.
+//
+// Newton's method only proposes places to look. A stretch of road is set aside when a lower bound
+// shows that none of it beats the best place so far, and is halved otherwise. So a nearer place
+// can't be missed, even around a centre of curvature, where Newton's method goes astray.
+// ACCURACY.md derives the bound.
+
+import ./bounds { Rectangle, Tree }
+import ./fixed { Area, Fraction, ratio, whole }
+import ./segment { Segment }
+import ./vector { Vector }
+
+// From the middle of a segment, Newton's method seldom needs more probes than this if it works.
+const max_probes = 6
+
+// A stretch can be halved 62 times, and each time leaves one half waiting.
+const max_waiting = 64
+
+pub data Closest { segment: Size, at: Fraction, squared_distance: Area }
+
+data Stretch { from: Fraction = 0, to: Fraction = whole }
+
+// The squared distance at one place, and how it changes. At an offset t, it's about
+// squared_distance + 2 * slope * t + convexity * t^2.
+data Probe {
+  at: Fraction,
+  squared_distance: Area,
+  slope: Area,
+  convexity: Area,
+
+  // How far the road is to the left of the obstacle, times the segment's length.
+  sideways: Area,
+}
+
+// Searches the segments in first..end. The tree has a leaf for each segment.
+pub fn closest(segments: [Segment], tree: Tree, first: Size, end: Size, target: Vector) -> Closest {
+  require first < end <= segments.size
+
+  gap = segments[first].start.position.minus(target)
+  var best = Closest { segment: first, at: 0, squared_distance: gap.dot(gap) }
+  tree.visit_near(Rectangle.around(target, target), first, end, best.square_to_beat(), index => {
+    best.improve_on(index, segments[index], target)
+    best.square_to_beat()
+  })
+
+  best
+}
+
+// Anything above this is a tie, give or take rounding. Without that allowance, a search from the
+// centre of an arc would have to visit every point of it.
+fn Closest.square_to_beat(self) -> Area { @squared_distance - (@squared_distance >> 68) - 16 }
+
+fn Closest.improve_on(edit self, index: Size, segment: Segment, target: Vector) {
+  var waiting = [Stretch {}; max_waiting], count = 1
+  while count > 0 {
+    count -= 1
+    stretch = waiting[count]
+    if @settle(index, segment, stretch, target) or stretch.to - stretch.from <= 1 { continue }
+
+    waiting[count] = Stretch { from: stretch.middle(), to: stretch.to }
+    waiting[count + 1] = Stretch { from: stretch.from, to: stretch.middle() }
+    count += 2
+  }
+}
+
+// Looks for a closer place on a stretch. Returns true once it's sure that none is left.
+fn Closest.settle(
+  edit self,
+  index: Size,
+  segment: Segment,
+  stretch: Stretch,
+  target: Vector,
+) -> Bool {
+  var at = stretch.middle()
+  for _ in 0..max_probes {
+    probe = Probe.new(segment, at, target)
+    if probe.squared_distance < @squared_distance {
+      self = Closest { segment: index, at, squared_distance: probe.squared_distance }
+    }
+
+    if probe.lower_bound(segment, stretch) >= @square_to_beat() { return true }
+
+    step = stretch.step_to_lowest(at, probe.slope, probe.convexity)
+    if step == 0 { break }
+    at += step
+  }
+
+  false
+}
+
+fn Probe.new(segment: Segment, at: Fraction, target: Vector) -> Probe {
+  (position, velocity) = segment.motion_at(at)
+  gap = position.minus(target)
+  sideways = gap.dot(velocity.left())
+  Probe {
+    at,
+    squared_distance: gap.dot(gap),
+    slope: gap.dot(velocity),
+    convexity: velocity.dot(velocity) + sideways.times(segment.sweep.rate_at(at)),
+    sideways,
+  }
+}
+
+// No place on the stretch has a smaller squared distance than this.
+fn Probe.lower_bound(self, segment: Segment, stretch: Stretch) -> Area {
+  reach = max(@at - stretch.from, stretch.to - @at)
+  rate = segment.sweep.fastest_rate()
+  rate_change = segment.sweep.rate_change().abs()
+
+  // Flattens the parabola by the most that the third derivative could take from it.
+  steepest = @slope.abs() + @convexity.abs().scaled(reach)
+  third = @sideways.abs().times(rate_change) + steepest.times(rate.times(rate + rate_change))
+  flattened = @convexity - third.scaled(reach) / 2
+
+  step = stretch.step_to_lowest(@at, @slope, flattened)
+  max(@squared_distance + (@slope * 2 + flattened.scaled(step)).scaled(step), 0)
+}
+
+fn Stretch.middle(self) -> Fraction { @from + (@to - @from) / 2 }
+
+// The offset t from `at` that makes 2 * slope * t + convexity * t^2 least, within the stretch.
+fn Stretch.step_to_lowest(self, at: Fraction, slope: Area, convexity: Area) -> Fraction {
+  (back, ahead) = (@from - at, @to - at)
+  if convexity <= 0 {
+    return if slope * 2 + convexity.scaled(back + ahead) < 0 { ahead } else { back }
+  }
+
+  to_vertex = ratio(i128(min(slope.abs(), convexity)), i128(convexity))
+  if slope < 0 { min(to_vertex, ahead) } else { max(-to_vertex, back) }
+}

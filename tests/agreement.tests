@@ -1,0 +1,79 @@
+// Compares the package with the plain version, on random roads that loop and cross themselves.
+
+import random { Rng }
+import spirals { Bend, Metres, Piece, Point, Pose, Radians, Road }
+import ./plain { PlainRoad, Spot }
+
+data Pair { road: Road, model: PlainRoad }
+
+fn random_metres(edit rng: Rng, low: Metres, high: Metres) -> Metres {
+  Metres.units(rng.between(low.units, high.units))
+}
+
+fn random_bend(edit rng: Rng) -> Bend {
+  widest: Metres = if rng.chance(0.5) { 20 } else { 500 }
+  radius = random_metres(edit rng, 5, widest)
+  [Bend.straight, :left(radius), :right(radius)][rng.below(3)]
+}
+
+fn random_pair(edit rng: Rng) -> Pair {
+  var pieces = List<Piece>()
+  for _ in 0..rng.between(1, 6) {
+    start = random_bend(edit rng)
+    end = if rng.chance(0.4) { start } else { random_bend(edit rng) }
+    pieces.push(Piece { length: random_metres(edit rng, 0.001, 90), start, end })
+  }
+
+  heading = Radians.units(rng.between(Radians(-7).units, Radians(7).units))
+  pose = Pose { point: Point { x: 12.5, y: -7.25 }, heading }
+  Pair { road: Road.new(pose, pieces), model: PlainRoad.new(pose, pieces) }
+}
+
+// A point near the road, far from it, or at a centre of curvature, where the distance is flattest.
+fn Pair.random_point(self, edit rng: Rng) -> Point {
+  place = @model.at(rng.float() * F64(@road.length))
+  spot = place.beside(match rng.below(4) {
+    0 if place.curvature.abs() > 0.001 => 1.0 / place.curvature
+    1 if place.curvature.abs() > 0.001 => 1.0 / place.curvature + rng.normal()
+    2 => rng.normal() * 100.0
+    else => rng.normal() * 3.0
+  })
+
+  Point { x: to_metres(spot.x), y: to_metres(spot.y) }
+}
+
+fn to_metres(length: F64) -> Metres {
+  Metres.from_float(length, :half_even) else panic("it's small")
+}
+
+fn Pair.check_nearest(self, obstacle: Point) {
+  nearest = @road.nearest(obstacle)
+  (distance, bound) = (F64(nearest.distance), F64(@road.error_bound()))
+
+  // The answer is a real place on the road, and that far from the obstacle.
+  spot = @model.at(F64(nearest.station)).spot
+  expect spot.distance(Spot.from_point(nearest.pose.point)) <= bound
+  expect (spot.distance(Spot.from_point(obstacle)) - distance).abs() <= bound
+
+  // Nowhere else is nearer.
+  expect distance <= @model.least(other => other.distance(Spot.from_point(obstacle))) + bound
+}
+
+test "poses agree with the plain version" (seed: u64) {
+  var rng = random.new(seed)
+  Pair { road, model } = random_pair(edit rng)
+  for _ in 0..20 {
+    station = random_metres(edit rng, 0, road.length)
+    pose = road.pose_at(station) else panic("the station is on the road")
+    place = model.at(F64(station))
+    expect place.spot.distance(Spot.from_point(pose.point)) <= F64(road.error_bound())
+    expect ((F64(pose.heading) - place.heading) / 2.0).sin().abs() < 1e-11
+    expect pose.heading.abs() <= 3.141592653589793
+  }
+}
+
+test "nearest points to poles agree with the plain version" (seed: u64) {
+  var rng = random.new(seed)
+  pair = random_pair(edit rng)
+  for _ in 0..10 { pair.check_nearest(pair.random_point(edit rng)) }
+}
