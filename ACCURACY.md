@@ -27,6 +27,8 @@ Let M be the greatest |C'| within r of a probe. There |G| is at most |G| + |C| r
 
 By Taylor's theorem, the squared distance at an offset t is at least |w|^2 + 2 G t + (C - M r / 3) t^2. The code takes off T r / 2, which is more, and finds that parabola's lowest point.
 
+That holds for a pole, and for a wall while one end of it stays the nearest point. Otherwise, the squared distance from a wall is a convex function of position, so it's at least |w|^2 + 2 w . (the offset from the probe). That obeys the same equations with w held still, which drops |V|^2 from C.
+
 ## A distance
 Squared distances are in steps of 2^-68 m^2. The search allows 16 of those for a tie, and rounding in the lower bound comes to under 16 more. That matters most at a distance of zero, where it's 0.33 nm. The square root loses under 0.06 nm, and rounding it at most 0.5 nm, which makes 0.89 nm.
 

@@ -9,8 +9,8 @@ import ./core/piece as plans
 import ./core/search
 import ./core/segment as laid { Joint, Segment }
 import ./core/series
+import ./core/target as targets { Target }
 import ./core/units
-import ./core/vector { Vector }
 
 // A length or a coordinate, as an exact decimal with nine places.
 pub type Metres = units.Metres
@@ -23,6 +23,7 @@ pub type Pose = laid.Pose
 pub type Side = laid.Side
 pub type Bend = plans.Bend
 pub type Piece = plans.Piece
+pub type Obstacle = targets.Obstacle
 
 pub const max_coordinate: Metres = units.max_coordinate
 pub const min_radius: Metres = plans.min_radius
@@ -55,8 +56,15 @@ fn brief(length: Metres) -> Text { length.text().without_trailing_zeros() }
 // Where a piece lies. A station is a distance along the road from its start.
 pub data Span { start_station: Metres, end_station: Metres, start: Pose, end: Pose }
 
-// Where a road comes closest to an obstacle.
-pub data Nearest { piece: Size, station: Metres, pose: Pose, distance: Metres, side: Side }
+// Where a road comes closest to an obstacle. The distance is from `pose` to `obstacle_point`.
+pub data Nearest {
+  piece: Size,
+  station: Metres,
+  pose: Pose,
+  obstacle_point: Point,
+  distance: Metres,
+  side: Side,
+}
 
 // Why a question can't be answered.
 pub type QueryError = off_grid(Point) | no_such_piece(Int)
@@ -111,12 +119,12 @@ pub fn Road.pose_at(self, station: Metres) -> Pose? {
 }
 
 // The closest approach of the whole road. If several places tie, it's always the same one of them.
-pub fn Road.nearest(self, obstacle: Point) -> Nearest fails QueryError {
+pub fn Road.nearest(self, obstacle: Obstacle) -> Nearest fails QueryError {
   @nearest_among(0, @segments.size, obstacle)
 }
 
 // The closest approach of one piece, even if another comes closer.
-pub fn Road.nearest_on(self, piece: Int, obstacle: Point) -> Nearest fails QueryError {
+pub fn Road.nearest_on(self, piece: Int, obstacle: Obstacle) -> Nearest fails QueryError {
   if not (0 <= piece < @spans.size) { fail :no_such_piece(piece) }
 
   first = @segments.partition_point(segment => segment.piece < piece)
@@ -137,18 +145,23 @@ pub fn Road.error_bound(self) -> Metres {
   rounding + drift
 }
 
-fn Road.nearest_among(self, first: Size, end: Size, obstacle: Point) -> Nearest fails QueryError {
-  if not obstacle.is_on_grid() { fail :off_grid(obstacle) }
+fn Road.nearest_among(self, first: Size, end: Size, obstacle: Obstacle) -> Nearest
+    fails QueryError {
+  (from, to) = obstacle.ends()
+  if not from.is_on_grid() { fail :off_grid(from) }
+  if not to.is_on_grid() { fail :off_grid(to) }
 
-  target = Vector.from_point(obstacle)
+  target = Target.new(obstacle)
   closest = search.closest(@segments, @tree, first, end, target)
   segment = @segments[closest.segment]
+  obstacle_point = target.nearest_to(segment.position_at(closest.at))
   Nearest {
     piece: segment.piece,
     station: segment.station_at(closest.at),
     pose: segment.pose_at(closest.at),
+    obstacle_point: obstacle_point.to_point(),
     distance: units.to_metres(closest.squared_distance.root()),
-    side: segment.side_of(closest.at, target),
+    side: segment.side_of(closest.at, obstacle_point),
   }
 }
 

@@ -9,6 +9,7 @@ const bend = [
 ]
 
 fn point(x: Metres, y: Metres) -> Point { Point { x, y } }
+fn pole(x: Metres, y: Metres) -> Obstacle { :pole(point(x, y)) }
 
 test "a straight is exact, and has nothing beyond its ends" {
   road = Road.new(origin, [Piece.straight(10_000)])
@@ -65,7 +66,7 @@ test "a road may reach the edge of the grid, but not cross it" {
 }
 
 fn beside_straight(x: Metres, y: Metres) -> (Metres, Metres, Side) {
-  nearest = Road.new(origin, [Piece.straight(60), Piece.straight(40)]).nearest(point(x, y))
+  nearest = Road.new(origin, [Piece.straight(60), Piece.straight(40)]).nearest(pole(x, y))
   (nearest.station, nearest.distance, nearest.side)
 }
 
@@ -81,18 +82,18 @@ test beside_straight {
 test "a pole at or beside the centre of a ramp that winds 16 times" {
   road = Road.new(origin, [Piece.arc(2_000, :left(20))])
   offset: Metres = each(0, 0.000000001, 0.000001, 0.5)
-  expect road.nearest(point(offset, 20)).distance == 20 - offset
+  expect road.nearest(pole(offset, 20)).distance == 20 - offset
 }
 
 test "a pole in the opposite corner of the grid" {
   corner = Pose { point: point(-max_coordinate, -max_coordinate), heading: 0 }
   road = Road.new(corner, [Piece.straight(0.000000001)])
-  expect road.nearest(point(max_coordinate, max_coordinate)).distance == 707_106_781.186547524
+  expect road.nearest(pole(max_coordinate, max_coordinate)).distance == 707_106_781.186547524
 }
 
 test "each piece has its own closest approach" {
   road = Road.new(origin, bend)
-  obstacle = point(220, 30)
+  obstacle = pole(220, 30)
   expect road.nearest(obstacle).piece == 2
   expect road.nearest_on(2, obstacle) == road.nearest(obstacle)
   expect [0, 1, 3].map(piece => road.nearest_on(piece, obstacle).station) == [100, 180, 300]
@@ -101,5 +102,31 @@ test "each piece has its own closest approach" {
 
 test "an obstacle beyond the grid is refused" {
   beyond = point(0, max_coordinate + 0.000000001)
-  expect Road.new(origin, bend).nearest(beyond) fails :off_grid(_)
+  obstacle: Obstacle = each(:pole(beyond), :wall(beyond, origin.point), :wall(origin.point, beyond))
+  expect Road.new(origin, bend).nearest(obstacle) fails :off_grid(_)
+}
+
+test "a bend can come closer to the middle of a wall than to either end" {
+  road = Road.new(origin, [Piece.arc(150, :left(50))])
+  nearest = road.nearest(:wall(point(52, 0), point(52, 120)))
+  expect nearest.distance == 2 and nearest.side == :right
+  expect nearest.station == 78.539816340
+  expect nearest.obstacle_point == point(52, 50)
+}
+
+fn from_straight_to_wall(from: Point, to: Point) -> Metres {
+  Road.new(origin, [Piece.straight(100)]).nearest(:wall(from, to)).distance
+}
+
+test from_straight_to_wall {
+  point(20, 3), point(30, 3)                          => 3
+  point(-500, -3), point(500, -3)                     => 3
+  point(20, -3), point(30, 7)                         => 0
+  point(20, 0), point(30, 0)                          => 0
+  point(130, 0), point(120, 0)                        => 20
+  point(20, 9), point(20, 4)                          => 4
+  point(20, 4), point(20, 4)                          => 4
+  point(20, 4), point(20.000000001, 4.000000001)      => 4
+  point(-max_coordinate, 3), point(max_coordinate, 5) => 4
+  point(-max_coordinate, max_coordinate), point(max_coordinate, -max_coordinate) => 0
 }

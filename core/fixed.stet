@@ -38,6 +38,12 @@ pub inline fn Area.times(self, factor: Fixed) -> Area {
 pub inline fn Fixed.scaled(self, by: Fraction) -> Fixed { Fixed(fraction_of(i128(self), by)) }
 pub inline fn Area.scaled(self, by: Fraction) -> Area { Area(fraction_of(i128(self), by)) }
 
+pub fn Fixed.share_of(self, total: Fixed) -> Fixed {
+  require -total <= self <= total, total > 0
+
+  Fixed(i128(self).mul_div(i128(one), i128(total), :floor) else panic("a share is at most 1"))
+}
+
 pub fn Fixed.abs(self) -> Fixed { max(self, -self) }
 pub fn Area.abs(self) -> Area { max(self, -self) }
 

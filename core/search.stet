@@ -6,9 +6,9 @@
 // ACCURACY.md derives the bound.
 
 import ./bounds { Rectangle, Tree }
-import ./fixed { Area, Fraction, ratio, whole }
+import ./fixed { Area, Fixed, Fraction, area, ratio, whole }
 import ./segment { Segment }
-import ./vector { Vector }
+import ./target { Target }
 
 // From the middle of a segment, Newton's method seldom needs more probes than this if it works.
 const max_probes = 6
@@ -30,15 +30,22 @@ data Probe {
 
   // How far the road is to the left of the obstacle, times the segment's length.
   sideways: Area,
+
+  // The part of the convexity that comes from the road's turning.
+  bending: Area,
+
+  // How far the road can run before another point of the obstacle may be the nearest.
+  free_run: Fixed,
 }
 
 // Searches the segments in first..end. The tree has a leaf for each segment.
-pub fn closest(segments: [Segment], tree: Tree, first: Size, end: Size, target: Vector) -> Closest {
+pub fn closest(segments: [Segment], tree: Tree, first: Size, end: Size, target: Target) -> Closest {
   require first < end <= segments.size
 
-  gap = segments[first].start.position.minus(target)
+  gap = target.gap_to(segments[first].start.position)
   var best = Closest { segment: first, at: 0, squared_distance: gap.dot(gap) }
-  tree.visit_near(Rectangle.around(target, target), first, end, best.square_to_beat(), index => {
+  outline = Rectangle.around(target.from, target.to)
+  tree.visit_near(outline, first, end, best.square_to_beat(), index => {
     best.improve_on(index, segments[index], target)
     best.square_to_beat()
   })
@@ -50,7 +57,7 @@ pub fn closest(segments: [Segment], tree: Tree, first: Size, end: Size, target: 
 // centre of an arc would have to visit every point of it.
 fn Closest.square_to_beat(self) -> Area { @squared_distance - (@squared_distance >> 68) - 16 }
 
-fn Closest.improve_on(edit self, index: Size, segment: Segment, target: Vector) {
+fn Closest.improve_on(edit self, index: Size, segment: Segment, target: Target) {
   var waiting = [Stretch {}; max_waiting], count = 1
   while count > 0 {
     count -= 1
@@ -69,7 +76,7 @@ fn Closest.settle(
   index: Size,
   segment: Segment,
   stretch: Stretch,
-  target: Vector,
+  target: Target,
 ) -> Bool {
   var at = stretch.middle()
   for _ in 0..max_probes {
@@ -88,16 +95,23 @@ fn Closest.settle(
   false
 }
 
-fn Probe.new(segment: Segment, at: Fraction, target: Vector) -> Probe {
-  (position, velocity) = segment.motion_at(at)
-  gap = position.minus(target)
+fn Probe.new(segment: Segment, at: Fraction, target: Target) -> Probe {
+  motion = segment.motion_at(at)
+  (gap, velocity) = (target.gap_to(motion.0), target.aligned(motion.1))
   sideways = gap.dot(velocity.left())
+  bending = sideways.times(segment.sweep.rate_at(at))
+  free_run = if target.is_pole() { segment.fixed_length } else { gap.x.abs() }
+
+  // Alongside a wall, only movement across it changes the distance.
+  squared_speed = if free_run == 0 { area(velocity.y, velocity.y) } else { velocity.dot(velocity) }
   Probe {
     at,
     squared_distance: gap.dot(gap),
     slope: gap.dot(velocity),
-    convexity: velocity.dot(velocity) + sideways.times(segment.sweep.rate_at(at)),
+    convexity: squared_speed + bending,
     sideways,
+    bending,
+    free_run,
   }
 }
 
@@ -107,10 +121,14 @@ fn Probe.lower_bound(self, segment: Segment, stretch: Stretch) -> Area {
   rate = segment.sweep.fastest_rate()
   rate_change = segment.sweep.rate_change().abs()
 
+  // If the nearest point may slide along a wall, only the bending can be counted on.
+  may_slide = @free_run < segment.fixed_length.scaled(reach)
+  convexity = if may_slide { @bending } else { @convexity }
+
   // Flattens the parabola by the most that the third derivative could take from it.
-  steepest = @slope.abs() + @convexity.abs().scaled(reach)
+  steepest = @slope.abs() + convexity.abs().scaled(reach)
   third = @sideways.abs().times(rate_change) + steepest.times(rate.times(rate + rate_change))
-  flattened = @convexity - third.scaled(reach) / 2
+  flattened = convexity - third.scaled(reach) / 2
 
   step = stretch.step_to_lowest(@at, @slope, flattened)
   max(@squared_distance + (@slope * 2 + flattened.scaled(step)).scaled(step), 0)

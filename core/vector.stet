@@ -1,6 +1,6 @@
 // Positions and directions in the plane, in fixed point.
 
-import ./fixed { Area, Fixed, Fraction, area }
+import ./fixed { Area, Fixed, Fraction, area, one }
 import ./units { Point, from_metres, to_metres }
 
 pub data Vector { x: Fixed = 0, y: Fixed = 0 }
@@ -22,3 +22,16 @@ pub inline fn Vector.scaled(self, by: Fraction) -> Vector {
 
 // Turned a right angle anticlockwise. As a complex number, that's multiplied by i.
 pub fn Vector.left(self) -> Vector { Vector { x: -@y, y: @x } }
+
+// How far this reaches in the direction of a unit vector.
+pub fn Vector.along(self, axis: Vector) -> Fixed { @x.times(axis.x) + @y.times(axis.y) }
+
+pub fn Vector.unit(self) -> Vector {
+  require self != Vector {}
+
+  // This has a length from 1 to the root of 2. From there, eight of Newton's steps make it 1.
+  longest = max(@x.abs(), @y.abs())
+  var unit = Vector { x: @x.share_of(longest), y: @y.share_of(longest) }
+  for _ in 0..8 { unit = unit.times((one * 3 - unit.along(unit)) / 2) }
+  unit
+}

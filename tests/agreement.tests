@@ -1,7 +1,7 @@
 // Compares the package with the plain version, on random roads that loop and cross themselves.
 
 import random { Rng }
-import spirals { Bend, Metres, Piece, Point, Pose, Radians, Road }
+import spirals { Bend, Metres, Obstacle, Piece, Point, Pose, Radians, Road }
 import ./plain { PlainRoad, Spot }
 
 data Pair { road: Road, model: PlainRoad }
@@ -46,17 +46,20 @@ fn to_metres(length: F64) -> Metres {
   Metres.from_float(length, :half_even) else panic("it's small")
 }
 
-fn Pair.check_nearest(self, obstacle: Point) {
+fn Pair.check_nearest(self, obstacle: Obstacle) {
   nearest = @road.nearest(obstacle)
   (distance, bound) = (F64(nearest.distance), F64(@road.error_bound()))
 
   // The answer is a real place on the road, and that far from the obstacle.
   spot = @model.at(F64(nearest.station)).spot
   expect spot.distance(Spot.from_point(nearest.pose.point)) <= bound
-  expect (spot.distance(Spot.from_point(obstacle)) - distance).abs() <= bound
+  expect (spot.distance_from(obstacle) - distance).abs() <= bound
+  obstacle_spot = Spot.from_point(nearest.obstacle_point)
+  expect obstacle_spot.distance_from(obstacle) <= bound
+  expect (obstacle_spot.distance(spot) - distance).abs() <= bound
 
   // Nowhere else is nearer.
-  expect distance <= @model.least(other => other.distance(Spot.from_point(obstacle))) + bound
+  expect distance <= @model.least(other => other.distance_from(obstacle)) + bound
 }
 
 test "poses agree with the plain version" (seed: u64) {
@@ -75,5 +78,13 @@ test "poses agree with the plain version" (seed: u64) {
 test "nearest points to poles agree with the plain version" (seed: u64) {
   var rng = random.new(seed)
   pair = random_pair(edit rng)
-  for _ in 0..10 { pair.check_nearest(pair.random_point(edit rng)) }
+  for _ in 0..10 { pair.check_nearest(:pole(pair.random_point(edit rng))) }
+}
+
+test "nearest points to walls agree with the plain version" (seed: u64) {
+  var rng = random.new(seed)
+  pair = random_pair(edit rng)
+  for _ in 0..10 {
+    pair.check_nearest(:wall(pair.random_point(edit rng), pair.random_point(edit rng)))
+  }
 }

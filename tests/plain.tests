@@ -1,7 +1,7 @@
 // A slow, plain version of the geometry, which shares no method with the package. It integrates the
 // heading numerically in floats, and finds the least distance by trying the whole road.
 
-import spirals { Bend, Piece, Point, Pose }
+import spirals { Bend, Obstacle, Piece, Point, Pose }
 
 // The longest step of integration and of searching, in metres.
 const stride = 0.5
@@ -10,6 +10,20 @@ pub data Spot { x: F64, y: F64 }
 
 pub fn Spot.from_point(point: Point) -> Spot { Spot { x: F64(point.x), y: F64(point.y) } }
 pub fn Spot.distance(self, other: Spot) -> F64 { (@x - other.x).hypot(@y - other.y) }
+
+pub fn Spot.distance_from(self, obstacle: Obstacle) -> F64 {
+  match obstacle {
+    :pole(point) => @distance(Spot.from_point(point))
+    :wall(from, to) if from == to => @distance(Spot.from_point(from))
+    :wall(from, to) => {
+      (a, b) = (Spot.from_point(from), Spot.from_point(to))
+      (across, up) = (b.x - a.x, b.y - a.y)
+      run = ((@x - a.x) * across + (@y - a.y) * up) / (across * across + up * up)
+      share = run.clamp(0.0, 1.0)
+      @distance(Spot { x: a.x + share * across, y: a.y + share * up })
+    }
+  }
+}
 
 // `sharpness` is how much the curvature changes in a metre.
 pub data Place {
