@@ -66,8 +66,10 @@ pub data Nearest {
   side: Side,
 }
 
+pub data Clearance { is_clear: Bool, nearest: Nearest }
+
 // Why a question can't be answered.
-pub type QueryError = off_grid(Point) | no_such_piece(Int)
+pub type QueryError = off_grid(Point) | no_such_piece(Int) | negative_margin
 
 QueryError is Shown {
   fn text(self) -> Text {
@@ -75,6 +77,7 @@ QueryError is Shown {
       :off_grid(point) => "({brief(point.x)}, {brief(point.y)}) is beyond the grid's edge, "
         + "at {brief(max_coordinate)} m"
       :no_such_piece(index) => "the road has no piece {index}"
+      :negative_margin => "a margin can't be negative"
     }
   }
 }
@@ -130,6 +133,16 @@ pub fn Road.nearest_on(self, piece: Int, obstacle: Obstacle) -> Nearest fails Qu
   first = @segments.partition_point(segment => segment.piece < piece)
   end = @segments.partition_point(segment => segment.piece <= piece)
   @nearest_among(first, end, obstacle)
+}
+
+// Whether the whole road keeps more than a margin away from an obstacle. A case that's too close to
+// call isn't clear.
+pub fn Road.clearance(self, obstacle: Obstacle, margin: Metres) -> Clearance fails QueryError {
+  // A margin with a stray minus sign would clear everything, even a wall across the road.
+  if margin < 0 { fail :negative_margin }
+
+  nearest = @nearest(obstacle)
+  Clearance { is_clear: nearest.distance - @error_bound() > margin, nearest }
 }
 
 // No position or distance that this road returns is further than this from the true one. It's 2 nm,

@@ -130,3 +130,20 @@ test from_straight_to_wall {
   point(-max_coordinate, 3), point(max_coordinate, 5) => 4
   point(-max_coordinate, max_coordinate), point(max_coordinate, -max_coordinate) => 0
 }
+
+fn is_clear(obstacle: Obstacle, margin: Metres) -> Bool {
+  Road.new(origin, bend).clearance(obstacle, margin).is_clear
+}
+
+test is_clear {
+  pole(50, 2.9), 3                            => false
+  pole(50, 3), 3                              => false
+  pole(50, 3.000000002), 3                    => false
+  pole(50, 3.000000003), 3                    => true
+  pole(50, -3.000000003), 3                   => true
+  pole(50, 0), 0                              => false
+  pole(50, 3), Metres.units(Int.max_value())  => false
+  :wall(point(200, -900), point(200, 900)), 0 => false
+}
+
+expect is_clear(pole(50, 0), -0.000000001) fails :negative_margin
