@@ -1,0 +1,55 @@
+// Times the package on a route of about 1,000 km, with 10,000 pieces and 100,000 obstacles.
+
+import random
+import spirals { Bend, Metres, Obstacle, Piece, Point, Pose, Road }
+
+const bends = 2_500
+const queries = 100_000
+const origin = Pose { point: Point { x: 0, y: 0 }, heading: 0 }
+
+fn winding_route(edit rng: random.Rng) -> List<Piece> {
+  var pieces = List<Piece>()
+  for index in 0..bends {
+    radius = Metres(rng.between(80, 900))
+    bend: Bend = if index % 2 == 0 { :left(radius) } else { :right(radius) }
+    pieces.push(Piece.straight(Metres(rng.between(20, 300))))
+    pieces.push(Piece.spiral(70, :straight, bend))
+    pieces.push(Piece.arc(Metres(rng.between(20, 180)), bend))
+    pieces.push(Piece.spiral(70, bend, :straight))
+  }
+
+  pieces
+}
+
+fn near(point: Point, edit rng: random.Rng) -> Point {
+  Point { x: point.x + Metres(rng.between(-20, 20)), y: point.y + Metres(rng.between(-20, 20)) }
+}
+
+fn point_at(road: Road, station: Metres) -> Point {
+  road.pose_at(station)?.point else panic("the station is on the road")
+}
+
+// The checksum stops the compiler from dropping the work, and shows if a change alters an answer.
+fn measure<T, E>(name: Str, inputs: [T], work: fn(T) -> Metres fails E) fails E {
+  started = Clock.monotonic()
+  var checksum = 0
+  for input in inputs { checksum = checksum +% work(input).units }
+  nanoseconds = (Clock.monotonic() - started).micros() * 1_000 / inputs.size
+  Console.print("{name}: {nanoseconds.with_commas()} ns each (checksum {checksum})")
+}
+
+fn main() {
+  var rng = random.new(1)
+  pieces = winding_route(edit rng)
+  measure("building the route", [pieces], route => Road.new(origin, route).length)
+
+  road = Road.new(origin, pieces)
+  stations = List.filled_by(queries, index => road.length.div(queries, :down) * index)
+  measure("a pose", stations, station => point_at(road, station).x)
+
+  points = stations.map(station => near(point_at(road, station), edit rng))
+  measure("a pole", points, point => road.nearest(:pole(point)).distance)
+
+  walls = points.map(point => Obstacle.wall(point, near(point, edit rng)))
+  measure("a wall", walls, wall => road.nearest(wall).distance)
+}
