@@ -35,10 +35,9 @@ fn Rectangle.squared_gap(self, other: Rectangle) -> Area {
 // which are close together on the ground because they're consecutive along the road.
 pub type Tree { levels: List<List<Rectangle>> }
 
-data Node { level: Int = 0, index: Int = 0, squared_gap: Area = 0 }
+data Node { level: Int, index: Int, squared_gap: Area }
 
-// A search keeps at most one node waiting on each level, and no list has 2^62 items.
-const max_waiting = 64
+fn is_nearer(a: Node, b: Node) -> Bool { a.squared_gap < b.squared_gap }
 
 pub fn Tree.new(take leaves: List<Rectangle>) -> Tree {
   require not leaves.is_empty()
@@ -53,8 +52,8 @@ pub fn Tree.new(take leaves: List<Rectangle>) -> Tree {
   Tree { levels }
 }
 
-// Visits each leaf in first..end whose squared gap from the target is under the limit, trying
-// nearer branches first. Each visit returns the new limit.
+// Visits each leaf in first..end whose squared gap from the target is under the limit, nearest
+// first. Each visit returns the new limit, which mustn't grow.
 pub fn Tree.visit_near(
   self,
   target: Rectangle,
@@ -63,27 +62,17 @@ pub fn Tree.visit_near(
   first_limit: Area,
   visit: fn(Size) -> Area,
 ) {
-  var waiting = [Node {}; max_waiting], count = 1, limit = first_limit
-  waiting[0] = @node(@levels.size - 1, 0, target)
-  while count > 0 {
-    count -= 1
-    Node { level, index, squared_gap } = waiting[count]
-    if squared_gap >= limit or not (first >> level <= index <= (end - 1) >> level) { continue }
+  var waiting = Heap<Node>(), limit = first_limit
+  waiting.push(@node(@levels.size - 1, 0, target), is_nearer)
+  while waiting.pop(is_nearer) is some(Node { level, index, squared_gap }) and squared_gap < limit {
+    if not (first >> level <= index <= (end - 1) >> level) { continue }
 
     if level == 0 {
       limit = visit(index)
-      continue
-    }
-
-    waiting[count] = @node(level - 1, 2 * index, target)
-    count += 1
-    if 2 * index + 1 < @levels[level - 1].size {
-      waiting[count] = @node(level - 1, 2 * index + 1, target)
-      if waiting[count].squared_gap >= waiting[count - 1].squared_gap {
-        waiting.swap(count - 1, count)
+    } else {
+      for child in 2 * index..min(2 * index + 2, @levels[level - 1].size) {
+        waiting.push(@node(level - 1, child, target), is_nearer)
       }
-
-      count += 1
     }
   }
 }
