@@ -82,16 +82,27 @@ QueryError is Shown {
   }
 }
 
-// There's one span for each piece.
 pub type Road {
+  // There's one for each piece.
   pub readonly spans: List<Span>,
   pub readonly length: Metres,
+
+  // No position or distance that this road returns is further than this from the true one. It's
+  // 2 nm, unless the road is absurdly long. It covers the arithmetic, and not the survey.
+  pub readonly error_bound: Metres,
   segments: List<Segment>,
   tree: Tree,
 }
+  claim @error_bound >= 0.000000002
 
 // Lays the pieces end to end. Each sets off with the position and heading that the last ended on.
 pub fn Road.new(start: Pose, pieces: [Piece]) -> Road fails Refusal {
+  claim if succeeds {
+    every piece in pieces { piece.length > 0 and plans.fits_format(piece) }
+  }
+
+  claim if fails :too_tight(index) { index < pieces.size and not plans.fits_format(pieces[index]) }
+
   check_pieces(pieces)
   if not start.point.is_on_grid() { fail :leaves_grid(0) }
 
@@ -109,7 +120,8 @@ pub fn Road.new(start: Pose, pieces: [Piece]) -> Road fails Refusal {
   }
 
   tree = Tree.new(segments.map(bounding_rectangle))
-  Road { spans, length: joint.station, segments, tree }
+  error_bound = error_bound_of(joint.station, segments.size)
+  Road { spans, length: joint.station, error_bound, segments, tree }
 }
 
 // The position and heading at a station, or none if that's beyond either end of the road. The
@@ -138,24 +150,24 @@ pub fn Road.nearest_on(self, piece: Int, obstacle: Obstacle) -> Nearest fails Qu
 // Whether the whole road keeps more than a margin away from an obstacle. A case that's too close to
 // call isn't clear.
 pub fn Road.clearance(self, obstacle: Obstacle, margin: Metres) -> Clearance fails QueryError {
+  claim fails == (margin < 0 or not obstacle.is_on_grid())
+  claim if succeeds { Road.nearest(self, obstacle) returned result.nearest }
+  claim if succeeds {
+    result.is_clear == (result.nearest.distance > margin + @error_bound)
+  }
+
+  // Wherever the truth lies within the error bound, a clear obstacle doesn't touch the load.
+  claim if succeeds and result.is_clear {
+    every truth: Metres {
+      if truth >= result.nearest.distance - @error_bound { truth > margin and truth > 0 }
+    }
+  }
+
   // A margin with a stray minus sign would clear everything, even a wall across the road.
   if margin < 0 { fail :negative_margin }
 
   nearest = @nearest(obstacle)
-  Clearance { is_clear: nearest.distance - @error_bound() > margin, nearest }
-}
-
-// No position or distance that this road returns is further than this from the true one. It's 2 nm,
-// unless the road is absurdly long. It covers the arithmetic, and not the survey.
-pub fn Road.error_bound(self) -> Metres {
-  // Rounding an answer, and cutting a search short, cost under a nanometre together.
-  rounding = units.nanometre
-
-  // The first joint and each segment are off by under 2^-82 m, and under 2^-82 radians, which
-  // swings the rest of the road. ACCURACY.md works these figures out.
-  reach = i128(@length.units) + Metres(1).units
-  drift = Metres.units(Int((reach * (@segments.size + 1)) >> 82) + 1)
-  rounding + drift
+  Clearance { is_clear: nearest.distance - @error_bound > margin, nearest }
 }
 
 fn Road.nearest_among(self, first: Size, end: Size, obstacle: Obstacle) -> Nearest
@@ -206,4 +218,17 @@ fn lay(index: Size, piece: Piece, start: Joint, edit segments: List<Segment>) ->
   }
 
   joint
+}
+
+fn error_bound_of(length: Metres, segment_count: Size) -> Metres {
+  require length > 0
+
+  // Rounding an answer, and cutting a search short, cost under a nanometre together.
+  rounding = units.nanometre
+
+  // The first joint and each segment are off by under 2^-82 m, and under 2^-82 radians, which
+  // swings the rest of the road. ACCURACY.md works these figures out.
+  reach = i128(length.units) + Metres(1).units
+  drift = Metres.units(Int((reach * (segment_count + 1)) >> 82) + 1)
+  rounding + drift
 }

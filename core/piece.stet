@@ -33,7 +33,22 @@ pub fn Piece.spiral(length: Metres, start: Bend, end: Bend) -> Piece {
   Piece { length, start, end }
 }
 
+// The limits on a curve as README.md gives them, for claims.
+pub spec fn fits_format(piece: Piece) -> Bool {
+  bend_fits(piece.start, piece.length) and bend_fits(piece.end, piece.length)
+}
+
+spec fn bend_fits(bend: Bend, length: Metres) -> Bool {
+  if bend is :left(radius) | :right(radius) {
+    radius >= 0.001 and length.units <= radius.units * 9_000
+  } else {
+    true
+  }
+}
+
 pub fn is_too_tight(piece: Piece) -> Bool {
+  claim result == not fits_format(piece)
+
   [piece.start, piece.end].any(bend => match bend {
     :straight => false
     :left(radius) | :right(radius) => {

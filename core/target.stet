@@ -14,6 +14,8 @@ pub fn Obstacle.ends(self) -> (Point, Point) {
   }
 }
 
+pub spec fn Obstacle.is_on_grid(self) -> Bool { @ends().0.is_on_grid() and @ends().1.is_on_grid() }
+
 // A pole is a wall of no length. `axis` is the unit vector along the wall, or along x for a pole.
 pub type Target { pub readonly from: Vector, pub readonly to: Vector, axis: Vector, length: Fixed }
 

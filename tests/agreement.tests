@@ -48,7 +48,7 @@ fn to_metres(length: F64) -> Metres {
 
 fn Pair.check_nearest(self, obstacle: Obstacle) {
   nearest = @road.nearest(obstacle)
-  (distance, bound) = (F64(nearest.distance), F64(@road.error_bound()))
+  (distance, bound) = (F64(nearest.distance), F64(@road.error_bound))
 
   // The answer is a real place on the road, and that far from the obstacle.
   spot = @model.at(F64(nearest.station)).spot
@@ -69,7 +69,7 @@ test "poses agree with the plain version" (seed: u64) {
     station = random_metres(edit rng, 0, road.length)
     pose = road.pose_at(station) else panic("the station is on the road")
     place = model.at(F64(station))
-    expect place.spot.distance(Spot.from_point(pose.point)) <= F64(road.error_bound())
+    expect place.spot.distance(Spot.from_point(pose.point)) <= F64(road.error_bound)
     expect ((F64(pose.heading) - place.heading) / 2.0).sin().abs() < 1e-11
     expect pose.heading.abs() <= 3.141592653589793
   }

@@ -29,7 +29,7 @@ test "a spiral across most of the grid" {
   spiral = Piece.spiral(400_000_000, :straight, :left(300_000_000))
   road = Road.new(pose(-200_000_000, -200_000_000, 0.5), [spiral])
   expect road.spans[0].end == pose(94_467_591.283040609, 58_986_344.854128060, 1.166666666666667)
-  expect road.error_bound() == 0.000000002
+  expect road.error_bound == 0.000000002
 }
 
 test "the tightest spiral allowed, which winds 358 times each way" {
