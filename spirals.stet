@@ -213,7 +213,7 @@ fn lay(index: Size, piece: Piece, start: Joint, edit segments: List<Segment>) ->
   for shape in plans.split(piece) {
     segment = Segment.new(index, joint, shape)
     if not segment.is_on_grid() { fail :leaves_grid(index) }
-    joint = segment.end()
+    joint = segment.end
     segments.push(segment)
   }
 

@@ -85,6 +85,8 @@ inline fn shifted_product(a: i128, b: i128, shift: Int) -> i128 {
 }
 
 inline fn fraction_of(n: i128, by: Fraction) -> i128 {
+  claim result * whole <= n * by < (result + 1) * whole
+
   ((high_word(n) * by) << (64 - fraction_bits)) + ((low_word(n) * by) >> fraction_bits)
 }
 

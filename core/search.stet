@@ -100,7 +100,7 @@ fn Probe.new(segment: Segment, at: Fraction, target: Target) -> Probe {
   (gap, velocity) = (target.gap_to(motion.0), target.aligned(motion.1))
   sideways = gap.dot(velocity.left())
   bending = sideways.times(segment.sweep.rate_at(at))
-  free_run = if target.is_pole() { segment.fixed_length } else { gap.x.abs() }
+  free_run = if target.is_pole() { segment.length } else { gap.x.abs() }
 
   // Alongside a wall, only movement across it changes the distance.
   squared_speed = if free_run == 0 { area(velocity.y, velocity.y) } else { velocity.dot(velocity) }
@@ -122,7 +122,7 @@ fn Probe.lower_bound(self, segment: Segment, stretch: Stretch) -> Area {
   rate_change = segment.sweep.rate_change().abs()
 
   // If the nearest point may slide along a wall, only the bending can be counted on.
-  may_slide = @free_run < segment.fixed_length.scaled(reach)
+  may_slide = @free_run < segment.length.scaled(reach)
   convexity = if may_slide { @bending } else { @convexity }
 
   // Flattens the parabola by the most that the third derivative could take from it.

@@ -33,33 +33,34 @@ pub fn Joint.pose(self) -> Pose {
 pub type Segment {
   pub readonly piece: Size,
   pub readonly start: Joint,
-  pub readonly length: Metres,
-  pub readonly fixed_length: Fixed,
+  pub readonly end: Joint,
+  pub readonly length: Fixed,
   pub readonly sweep: Sweep,
   series: Series,
 }
+  claim @series.adds_up_between(@start.position, @end.position)
 
 pub fn Segment.new(piece: Size, start: Joint, shape: Part) -> Segment {
-  fixed_length = from_metres(shape.length)
-  series = Series.new(start.direction, shape.sweep, fixed_length)
-  Segment { piece, start, length: shape.length, fixed_length, sweep: shape.sweep, series }
-}
+  claim result.start == start
 
-pub fn Segment.end(self) -> Joint {
-  Joint {
-    station: @start.station + @length,
-    position: @position_at(whole),
-    direction: @series.end_direction,
-    heading: @heading_at(whole),
+  length = from_metres(shape.length)
+  series = Series.new(start.direction, shape.sweep, length)
+  end = Joint {
+    station: start.station + shape.length,
+    position: start.position.plus(series.offset_at(whole)),
+    direction: series.end_direction,
+    heading: wrap_angle(start.heading + shape.sweep.turn_at(whole)),
   }
+
+  Segment { piece, start, end, length, sweep: shape.sweep, series }
 }
 
 pub fn Segment.fraction_at(self, station: Metres) -> Fraction {
-  ratio((station - @start.station).units, @length.units)
+  ratio((station - @start.station).units, (@end.station - @start.station).units)
 }
 
 pub fn Segment.station_at(self, at: Fraction) -> Metres {
-  @start.station + to_metres(@fixed_length.scaled(at))
+  @start.station + to_metres(@length.scaled(at))
 }
 
 // The position, and the direction times the segment's length.
@@ -71,7 +72,7 @@ pub fn Segment.motion_at(self, at: Fraction) -> (Vector, Vector) {
 pub fn Segment.side_of(self, at: Fraction, other: Vector) -> Side {
   (position, velocity) = @motion_at(at)
   leftward = other.minus(position).dot(velocity.left())
-  if leftward.abs() < area(half_nanometre, @fixed_length) { return :in_line }
+  if leftward.abs() < area(half_nanometre, @length) { return :in_line }
   if leftward > 0 { :left } else { :right }
 }
 
@@ -81,10 +82,10 @@ pub fn Segment.pose_at(self, at: Fraction) -> Pose {
 
 // The lowest and highest corners of a rectangle that holds the whole curve.
 pub fn Segment.corners(self) -> (Vector, Vector) {
-  (a, b) = (@start.position, @position_at(whole))
+  (a, b) = (@start.position, @end.position)
 
   // A curve strays from its chord by at most an eighth of its greatest second derivative.
-  bulge = @fixed_length.times(@sweep.fastest_rate()) / 8
+  bulge = @length.times(@sweep.fastest_rate()) / 8
   low = Vector { x: min(a.x, b.x) - bulge, y: min(a.y, b.y) - bulge }
   high = Vector { x: max(a.x, b.x) + bulge, y: max(a.y, b.y) + bulge }
   (low, high)
@@ -96,6 +97,10 @@ pub fn Segment.is_on_grid(self) -> Bool {
 }
 
 pub fn Segment.position_at(self, at: Fraction) -> Vector {
+  // The curve meets its joints to the last bit.
+  claim if at == 0 { result == @start.position }
+  claim if at == whole { result == @end.position }
+
   @start.position.plus(@series.offset_at(at))
 }
 

@@ -8,7 +8,8 @@
 //
 // The position is the integral of d, times the curve's length.
 
-import ./fixed { Fixed, Fraction, one }
+import cost
+import ./fixed { Fixed, Fraction, one, whole }
 import ./vector { Vector }
 
 pub const max_terms = 32
@@ -40,6 +41,17 @@ pub fn Sweep.converges_quickly(self) -> Bool {
 
 // The offset from a curve's start. Term n is the coefficient of u^(n + 1).
 pub type Series { terms: List<Vector>, pub readonly end_direction: Vector }
+  claim @terms.size <= 32
+
+// Whether the terms add up to exactly the way from one position to another.
+pub spec fn Series.adds_up_between(self, from: Vector, to: Vector) -> Bool {
+  adds_up(@terms, from, to)
+}
+
+spec fn adds_up(terms: [Vector], from: Vector, to: Vector) -> Bool {
+  i128(to.x) == i128(from.x) + terms.sum(term => i128(term.x))
+    and i128(to.y) == i128(from.y) + terms.sum(term => i128(term.y))
+}
 
 // `direction` is the unit vector that the curve sets off along.
 pub fn Series.new(direction: Vector, sweep: Sweep, length: Fixed) -> Series {
@@ -59,13 +71,25 @@ pub fn Series.new(direction: Vector, sweep: Sweep, length: Fixed) -> Series {
 }
 
 pub fn Series.offset_at(self, at: Fraction) -> Vector {
+  claim cost.steps() <= 32
+  claim if at == 0 { result == Vector {} }
+  claim if at == whole { @adds_up_between(Vector {}, result) }
+
   var sum = Vector {}
-  for term in reverse @terms { sum = sum.plus(term).scaled(at) }
+  for index, term in reverse @terms {
+    invariant if at == 0 { sum == Vector {} }
+    invariant if at == whole { adds_up(@terms[index..], Vector {}, sum) }
+
+    sum = sum.plus(term).scaled(at)
+  }
+
   sum
 }
 
 // The offset, and its derivative with respect to u.
 pub fn Series.motion_at(self, at: Fraction) -> (Vector, Vector) {
+  claim cost.steps() <= 32
+
   var offset = Vector {}, velocity = Vector {}
   for term in reverse @terms {
     sum = offset.plus(term)
