@@ -95,8 +95,24 @@ pub type Road {
 }
   claim @error_bound >= 0.000000002
 
+  // There are no gaps, either in what callers see or in the 128-bit numbers beneath.
+  claim every i in 1..@spans.size {
+    @spans[i].start == @spans[i - 1].end and @spans[i].start_station == @spans[i - 1].end_station
+  }
+
+  claim is_unbroken(@segments)
+
+spec fn is_unbroken(segments: [Segment]) -> Bool {
+  every i in 1..segments.size { segments[i].start == segments[i - 1].end }
+}
+
+spec fn leads_to(segments: [Segment], joint: Joint) -> Bool {
+  is_unbroken(segments) and (segments.size == 0 or segments[segments.size - 1].end == joint)
+}
+
 // Lays the pieces end to end. Each sets off with the position and heading that the last ended on.
 pub fn Road.new(start: Pose, pieces: [Piece]) -> Road fails Refusal {
+  claim if succeeds { result.spans.size == pieces.size }
   claim if succeeds {
     every piece in pieces { piece.length > 0 and plans.fits_format(piece) }
   }
@@ -108,6 +124,8 @@ pub fn Road.new(start: Pose, pieces: [Piece]) -> Road fails Refusal {
 
   var spans = List<Span>(), segments = List<Segment>(), joint = Joint.first(start)
   for index, piece in pieces {
+    invariant leads_to(segments, joint)
+
     end = lay(index, piece, joint, edit segments)
     spans.push(Span {
       start_station: joint.station,
@@ -209,8 +227,13 @@ fn check_pieces(pieces: [Piece]) fails Refusal {
 // Adds a piece's segments, and returns where it ends.
 fn lay(index: Size, piece: Piece, start: Joint, edit segments: List<Segment>) -> Joint
     fails Refusal {
+  proved require leads_to(segments, start)
+  claim if succeeds { leads_to(segments, result) }
+
   var joint = start
   for shape in plans.split(piece) {
+    invariant leads_to(segments, joint)
+
     segment = Segment.new(index, joint, shape)
     if not segment.is_on_grid() { fail :leaves_grid(index) }
     joint = segment.end

@@ -24,14 +24,20 @@ pub const whole = 1 << fraction_bits
 
 // Both factors have to be under 2^30 in size. Every product here is rounded down.
 pub inline fn Fixed.times(self, other: Fixed) -> Fixed {
+  claim is_rounded_down(i128(result), i128(self), i128(other), 1 << 96)
+
   Fixed(shifted_product(i128(self), i128(other), fixed_bits))
 }
 
 pub inline fn area(a: Fixed, b: Fixed) -> Area {
+  claim is_rounded_down(i128(result), i128(a), i128(b), 1 << 124)
+
   Area(shifted_product(i128(a), i128(b), 2 * fixed_bits - area_bits))
 }
 
 pub inline fn Area.times(self, factor: Fixed) -> Area {
+  claim is_rounded_down(i128(result), i128(self), i128(factor), 1 << 96)
+
   Area(shifted_product(i128(self), i128(factor), fixed_bits))
 }
 
@@ -85,10 +91,15 @@ inline fn shifted_product(a: i128, b: i128, shift: Int) -> i128 {
 }
 
 inline fn fraction_of(n: i128, by: Fraction) -> i128 {
-  claim result * whole <= n * by < (result + 1) * whole
+  claim is_rounded_down(result, n, by, whole)
 
   ((high_word(n) * by) << (64 - fraction_bits)) + ((low_word(n) * by) >> fraction_bits)
 }
 
 inline fn high_word(n: i128) -> i128 { n >> 64 }
 inline fn low_word(n: i128) -> i128 { i128(u64.wrap(n)) }
+
+// Whether `product` is the exact a * b / scale, rounded down.
+spec fn is_rounded_down(product: i128, a: i128, b: i128, scale: i128) -> Bool {
+  product * scale <= a * b < (product + 1) * scale
+}
