@@ -147,3 +147,11 @@ test is_clear {
 }
 
 expect is_clear(pole(50, 0), -0.000000001) fails :negative_margin
+
+test "a message gives the limit that was broken" {
+  expect "{Refusal.too_tight(2)}"
+    == "piece 2 is too tight: a radius has to be at least 0.001 m, "
+      + "and at least 1/9000 of the piece's length"
+  expect "{QueryError.off_grid(point(1.5, 300_000_000))}"
+    == "(1.5, 300000000) is beyond the grid's edge, at 250000000 m"
+}
