@@ -57,22 +57,29 @@ pub fn is_too_tight(piece: Piece) -> Bool {
   })
 }
 
-// Walks along the piece, and halves its stride whenever the next part would converge slowly. That
+// Walks along a piece, and halves its stride whenever the next part would converge slowly. That
 // can't go on forever, since a part that's a nanometre long turns by a microradian at most.
-pub fn split(piece: Piece) -> List<Part> {
+pub type Parts { piece: Piece, done: Metres, stride: Metres }
+
+pub fn split(piece: Piece) -> Parts {
   require piece.length > 0, not is_too_tight(piece)
 
-  var parts = List<Part>(), done: Metres = 0, stride = piece.length
-  while done < piece.length {
-    if part_at(piece, done, min(stride, piece.length - done)) is some(next) {
-      parts.push(next)
-      done += next.length
-    } else {
-      stride = stride.div(2, :up)
-    }
-  }
+  Parts { piece, done: 0, stride: piece.length }
+}
 
-  parts
+pub Parts is Iterator {
+  fn next(edit self) -> Part? {
+    while @done < @piece.length {
+      if part_at(@piece, @done, min(@stride, @piece.length - @done)) is some(found) {
+        @done += found.length
+        return found
+      }
+
+      @stride = @stride.div(2, :up)
+    }
+
+    none
+  }
 }
 
 // Returns none if one series can't cover this much.
