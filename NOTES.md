@@ -12,3 +12,13 @@
 4. A curve that's too tight for the number format is refused, and never evaluated badly.
 5. No evaluation sums more than a fixed number of terms.
 6. The same road and obstacle give the same answer, digit for digit, on every machine.
+
+## Other rules
+- A road needs at least one piece, each piece needs a length above zero, and the whole length has to fit in a `Metres` (about 9 million km).
+- Curvature may jump between pieces, as from a straight into an arc. The heading can't.
+- A start heading may be any angle. Every heading that's returned is from -pi to pi.
+- A road or an obstacle beyond the grid is refused. A curve is judged by rectangles around it, so one that comes within 256 m of the edge may be refused too.
+- A negative margin is refused. A margin of zero is allowed.
+- A wall whose two ends are the same point is a pole. A wall that crosses the road is at distance zero.
+- Where several places are equally near, the answer is always the same one, but not always the earliest. At a joint, it may name either piece.
+- A side is as the driver sees it. An obstacle on the road's line, or straight beyond an end of it, is `:in_line`.

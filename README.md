@@ -1,3 +1,51 @@
 # spirals
+A Stet package that tells a route assessor how close a road comes to poles and walls. It chains straights, arcs and clothoid spirals, and sums their series in 128-bit fixed point. It uses no floats, so its answers are the same on every machine.
 
-A Stet package that evaluates a road's straights, arcs and clothoid spirals in 128-bit fixed point.
+Add it to your project with `stet add PATH/TO/THIS/FOLDER roads/spirals`.
+
+```stet
+import roads/spirals { Piece, Point, Pose, Road }
+
+fn main() {
+  start = Pose { point: Point { x: 1_000, y: 2_000 }, heading: 0 }
+  road = Road.new(start, [
+    Piece.straight(100),
+    Piece.spiral(80, :straight, :left(200)),  // Over 80 m, it tightens to a radius of 200 m.
+    Piece.arc(120, :left(200)),
+  ])
+
+  lamp_post = road.clearance(:pole(Point { x: 1_140, y: 2_004 }), 3.5)
+  Console.print("{lamp_post.nearest.distance} m away, clear: {lamp_post.is_clear}")
+}
+```
+
+That prints `3.328747324 m away, clear: false`. demo/main.stet is a longer example, with a wall.
+
+| Call | What it returns |
+|-|-|
+| `Road.new(start, pieces)` | A road. It fails with a `Refusal` that names the piece at fault. |
+| `road.pose_at(station)` | The point and heading that far along the road, or none beyond its ends. |
+| `road.nearest(obstacle)` | The piece, station, pose, distance and side of the closest approach, and the obstacle's own nearest point. An obstacle is `:pole(point)` or `:wall(from, to)`. |
+| `road.nearest_on(piece, obstacle)` | The same for one piece, counted from 0. |
+| `road.clearance(obstacle, margin)` | The closest approach, and whether its distance exceeds the margin plus the error bound. |
+| `road.spans`, `road.length` | Where each piece starts and ends, and the whole length. |
+| `road.error_bound` | The most that a position or a distance can be wrong by. It's 2 nm for any real road. |
+
+- Lengths are `Metres`, exact decimals with nine places. `Metres.read(text)` reads one from a survey file.
+- Headings are `Radians`, anticlockwise from the x axis. They aren't compass bearings.
+- Distances are from the line that the pieces describe. **Your margin has to cover the load's half-width and swing, the obstacle's thickness, and the survey's own error.**
+- A curve is too tight if a radius is under 1 mm, or under 1/9,000 of the piece's length. Coordinates run to 250,000 km each way.
+
+## What's proved
+These hold for every call that returns. Overflow is checked at run time, and would panic.
+- Each piece begins on exactly the coordinates, heading and station where the previous one ends, both in `spans` and in the 128-bit numbers beneath. Each series meets its two ends to the last bit. That `pose_at` picks the right series is only tested.
+- An obstacle is called clear exactly when the distance that was found exceeds the margin plus the error bound. Finding that distance is only tested.
+- No road is built from a piece that's too tight, and no other piece is refused as too tight.
+- One evaluation of a series sums at most 32 terms. A search makes several evaluations, and their number has no proved limit.
+- Each fixed-point product is the exact one, rounded down.
+
+## What's only tested
+That positions and distances are within the error bound, and that a search overlooks nothing nearer. [ACCURACY.md](ACCURACY.md) argues both by hand. The tests compare the package with 80-digit reference values, and with a plain version on random roads, and try it on sizes from a nanometre to the whole grid.
+
+## Speed
+bench/main.stet times a route of 1,000 km and 10,000 pieces. On one core of a Xeon, building it takes about 60 ms, a pose 0.3 µs, a pole 4 µs and a wall 13 µs. Build it with `stet build bench/main.stet -o tmp/bench`.
