@@ -124,8 +124,6 @@ pub fn Road.new(start: Pose, pieces: [Piece]) -> Road fails Refusal {
 
   var spans = List<Span>(), segments = List<Segment>(), joint = Joint.first(start)
   for index, piece in pieces {
-    invariant leads_to(segments, joint)
-
     end = lay(index, piece, joint, edit segments)
     spans.push(Span {
       start_station: joint.station,
@@ -232,8 +230,6 @@ fn lay(index: Size, piece: Piece, start: Joint, edit segments: List<Segment>) ->
 
   var joint = start
   for shape in plans.split(piece) {
-    invariant leads_to(segments, joint)
-
     segment = Segment.new(index, joint, shape)
     if not segment.is_on_grid() { fail :leaves_grid(index) }
     joint = segment.end

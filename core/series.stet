@@ -77,6 +77,7 @@ pub fn Series.offset_at(self, at: Fraction) -> Vector {
 
   var sum = Vector {}
   for index, term in reverse @terms {
+    // At either end, scaling rounds nothing away.
     invariant if at == 0 { sum == Vector {} }
     invariant if at == whole { adds_up(@terms[index..], Vector {}, sum) }
 
