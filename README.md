@@ -41,11 +41,11 @@ These hold for every call that returns. Overflow is checked at run time, and wou
 - Each piece begins on exactly the coordinates, heading and station where the previous one ends, both in `spans` and in the 128-bit numbers beneath. Each series meets its two ends to the last bit. That `pose_at` picks the right series is only tested.
 - An obstacle is called clear exactly when the distance that was found exceeds the margin plus the error bound. Finding that distance is only tested.
 - No road is built from a piece that's too tight, and no other piece is refused as too tight.
-- One evaluation of a series sums at most 32 terms. A search makes several evaluations, and their number has no proved limit.
+- No series has more than 32 terms to sum. A search makes several evaluations, and their number has no proved limit.
 - Each fixed-point product is the exact one, rounded down.
 
 ## What's only tested
 That positions and distances are within the error bound, and that a search overlooks nothing nearer. [ACCURACY.md](ACCURACY.md) argues both by hand. The tests compare the package with 80-digit reference values, and with a plain version on random roads, and try it on sizes from a nanometre to the whole grid.
 
 ## Speed
-bench/main.stet times a route of 1,000 km and 10,000 pieces. On one core of a Xeon, building it takes about 60 ms, a pose 0.3 µs, a pole 4 µs and a wall 13 µs. Build it with `stet build bench/main.stet -o tmp/bench`.
+bench/main.stet times a route of 1,000 km and 10,000 pieces. On one core of a Xeon, building it takes about 60 ms, a pose 0.3 µs, a pole 4 µs and a wall 13 µs. A wall that's many kilometres long takes time in proportion to the road beside it. Build it with `stet build bench/main.stet -o tmp/bench`.

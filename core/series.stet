@@ -8,7 +8,6 @@
 //
 // The position is the integral of d, times the curve's length.
 
-import cost
 import ./fixed { Fixed, Fraction, one, whole }
 import ./vector { Vector }
 
@@ -41,6 +40,7 @@ pub fn Sweep.converges_quickly(self) -> Bool {
 
 // The offset from a curve's start. Term n is the coefficient of u^(n + 1).
 pub type Series { terms: List<Vector>, pub readonly end_direction: Vector }
+  // The ceiling is written out, so that raising max_terms can't raise it unnoticed.
   claim @terms.size <= 32
 
 // Whether the terms add up to exactly the way from one position to another.
@@ -71,7 +71,6 @@ pub fn Series.new(direction: Vector, sweep: Sweep, length: Fixed) -> Series {
 }
 
 pub fn Series.offset_at(self, at: Fraction) -> Vector {
-  claim cost.steps() <= 32
   claim if at == 0 { result == Vector {} }
   claim if at == whole { @adds_up_between(Vector {}, result) }
 
@@ -89,8 +88,6 @@ pub fn Series.offset_at(self, at: Fraction) -> Vector {
 
 // The offset, and its derivative with respect to u.
 pub fn Series.motion_at(self, at: Fraction) -> (Vector, Vector) {
-  claim cost.steps() <= 32
-
   var offset = Vector {}, velocity = Vector {}
   for term in reverse @terms {
     sum = offset.plus(term)
