@@ -151,11 +151,17 @@ pub fn Road.pose_at(self, station: Metres) -> Pose? {
 
 // The closest approach of the whole road. If several places tie, it's always the same one of them.
 pub fn Road.nearest(self, obstacle: Obstacle) -> Nearest fails QueryError {
+  claim succeeds == obstacle.is_on_grid()
+  claim if fails { fails :off_grid(point) and point == obstacle.stray_end() }
+
   @nearest_among(0, @segments.size, obstacle)
 }
 
 // The closest approach of one piece, even if another comes closer.
 pub fn Road.nearest_on(self, piece: Int, obstacle: Obstacle) -> Nearest fails QueryError {
+  claim succeeds == (0 <= piece < @spans.size and obstacle.is_on_grid())
+  claim if fails :off_grid(point) { point == obstacle.stray_end() }
+
   if not (0 <= piece < @spans.size) { fail :no_such_piece(piece) }
 
   first = @segments.partition_point(segment => segment.piece < piece)
@@ -167,6 +173,7 @@ pub fn Road.nearest_on(self, piece: Int, obstacle: Obstacle) -> Nearest fails Qu
 // call isn't clear.
 pub fn Road.clearance(self, obstacle: Obstacle, margin: Metres) -> Clearance fails QueryError {
   claim fails == (margin < 0 or not obstacle.is_on_grid())
+  claim if fails :off_grid(point) { point == obstacle.stray_end() }
   claim if succeeds { Road.nearest(self, obstacle) returned result.nearest }
   claim if succeeds {
     result.is_clear == (result.nearest.distance > margin + @error_bound)

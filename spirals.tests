@@ -97,13 +97,22 @@ test "each piece has its own closest approach" {
   expect road.nearest(obstacle).piece == 2
   expect road.nearest_on(2, obstacle) == road.nearest(obstacle)
   expect [0, 1, 3].map(piece => road.nearest_on(piece, obstacle).station) == [100, 180, 300]
-  expect road.nearest_on(each(-1, 4), obstacle) fails :no_such_piece(_)
+  expect road.nearest_on(-1, obstacle) fails :no_such_piece(-1)
+  expect road.nearest_on(4, obstacle) fails :no_such_piece(4)
 }
 
-test "an obstacle beyond the grid is refused" {
+test "an obstacle beyond the grid is refused, and the end at fault is named" {
   beyond = point(0, max_coordinate + 0.000000001)
   obstacle: Obstacle = each(:pole(beyond), :wall(beyond, origin.point), :wall(origin.point, beyond))
-  expect Road.new(origin, bend).nearest(obstacle) fails :off_grid(_)
+  road = Road.new(origin, bend)
+  expect road.nearest(obstacle) fails :off_grid(named) and named == beyond
+  expect road.nearest_on(1, obstacle) fails :off_grid(named) and named == beyond
+  expect road.clearance(obstacle, 3) fails :off_grid(named) and named == beyond
+}
+
+test "if both ends of a wall are beyond the grid, the first is named" {
+  (from, to) = (point(300_000_000, 0), point(0, -300_000_000))
+  expect Road.new(origin, bend).nearest(:wall(from, to)) fails :off_grid(named) and named == from
 }
 
 test "a bend can come closer to the middle of a wall than to either end" {

@@ -16,6 +16,15 @@ pub fn Obstacle.ends(self) -> (Point, Point) {
 
 pub spec fn Obstacle.is_on_grid(self) -> Bool { @ends().0.is_on_grid() and @ends().1.is_on_grid() }
 
+// The first of its ends that's beyond the grid.
+pub spec fn Obstacle.stray_end(self) -> Point? {
+  match self {
+    :pole(point) | :wall(point, _) if not point.is_on_grid() => point
+    :wall(_, point) if not point.is_on_grid() => point
+    else => none
+  }
+}
+
 // A pole is a wall of no length. `axis` is the unit vector along the wall, or along x for a pole.
 pub type Target { pub readonly from: Vector, pub readonly to: Vector, axis: Vector, length: Fixed }
 
