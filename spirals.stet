@@ -94,6 +94,7 @@ pub type Road {
   tree: Tree,
 }
   claim @error_bound >= 0.000000002
+  claim just_covers_drift(@error_bound, @length, @segments.size)
 
   // There are no gaps, either in what callers see or in the 128-bit numbers beneath.
   claim every i in 1..@spans.size {
@@ -101,6 +102,13 @@ pub type Road {
   }
 
   claim is_unbroken(@segments)
+
+// ACCURACY.md puts the drift of n segments over L metres under (n + 1) (L + 1) 2^-82 m. The bound
+// is the next whole nanometre above that, and one more for the answer itself.
+spec fn just_covers_drift(bound: Metres, length: Metres, segment_count: Int) -> Bool {
+  drift = (segment_count + 1) * (length + 1).units
+  (bound.units - 2) * (1 << 82) <= drift < (bound.units - 1) * (1 << 82)
+}
 
 spec fn is_unbroken(segments: [Segment]) -> Bool {
   every i in 1..segments.size { segments[i].start == segments[i - 1].end }
@@ -248,6 +256,7 @@ fn lay(index: Size, piece: Piece, start: Joint, edit segments: List<Segment>) ->
 
 fn error_bound_of(length: Metres, segment_count: Size) -> Metres {
   require length > 0
+  claim just_covers_drift(result, length, segment_count)
 
   // Rounding an answer, and cutting a search short, cost under a nanometre together.
   rounding = units.nanometre
