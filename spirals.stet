@@ -4,6 +4,8 @@
 
 pub module
 
+part proofs/layout
+
 import ./core/bounds { Rectangle, Tree }
 import ./core/piece as plans
 import ./core/search
@@ -92,6 +94,9 @@ pub type Road {
   pub readonly error_bound: Metres,
   segments: List<Segment>,
   tree: Tree,
+
+  // The segments of piece n are those in firsts[n]..firsts[n + 1].
+  firsts: ProofOnly<List<Size>>,
 }
   claim @error_bound >= 0.000000002
   claim just_covers_drift(@error_bound, @length, @segments.size)
@@ -103,6 +108,11 @@ pub type Road {
 
   claim is_unbroken(@segments)
 
+  // The spans cover the whole length, and each is just what its own segments cover.
+  claim @spans.size > 0 and @spans[0].start_station == 0
+  claim @spans[@spans.size - 1].end_station == @length
+  claim are_shared_out(@segments, @spans, @firsts)
+
 // ACCURACY.md puts the drift of n segments over L metres under (n + 1) (L + 1) 2^-82 m. The bound
 // is the next whole nanometre above that, and one more for the answer itself.
 spec fn just_covers_drift(bound: Metres, length: Metres, segment_count: Int) -> Bool {
@@ -110,17 +120,14 @@ spec fn just_covers_drift(bound: Metres, length: Metres, segment_count: Int) -> 
   (bound.units - 2) * (1 << 82) <= drift < (bound.units - 1) * (1 << 82)
 }
 
-spec fn is_unbroken(segments: [Segment]) -> Bool {
-  every i in 1..segments.size { segments[i].start == segments[i - 1].end }
-}
-
-spec fn leads_to(segments: [Segment], joint: Joint) -> Bool {
-  is_unbroken(segments) and (segments.size == 0 or segments[segments.size - 1].end == joint)
-}
-
 // Lays the pieces end to end. Each sets off with the position and heading that the last ended on.
 pub fn Road.new(start: Pose, pieces: [Piece]) -> Road fails Refusal {
   claim if succeeds { result.spans.size == pieces.size }
+  claim if succeeds { result.spans[0].start == start.wrapped() }
+  claim if succeeds {
+    every i, span in result.spans { span.end_station == span.start_station + pieces[i].length }
+  }
+
   claim if succeeds {
     every piece in pieces { piece.length > 0 and plans.fits_format(piece) }
   }
@@ -131,26 +138,57 @@ pub fn Road.new(start: Pose, pieces: [Piece]) -> Road fails Refusal {
   if not start.point.is_on_grid() { fail :leaves_grid(0) }
 
   var spans = List<Span>(), segments = List<Segment>(), joint = Joint.first(start)
+  spec var firsts: List<Size> = [0]
   for index, piece in pieces {
+    invariant spans.size == index and are_shared_out(segments, spans, firsts)
+    invariant leads_to(segments, joint) and units.is_wrapped(joint.heading)
+    invariant if index == 0 {
+      joint.station == 0 and joint.pose() == start.wrapped()
+    } else {
+      spans[0].start_station == 0 and spans[0].start == start.wrapped()
+    }
+
+    invariant every i, done in spans { done.end_station == done.start_station + pieces[i].length }
+
+    spec earlier = segments
     end = lay(index, piece, joint, edit segments)
-    spans.push(Span {
+    span = Span {
       start_station: joint.station,
       end_station: end.station,
       start: joint.pose(),
       end: end.pose(),
-    })
+    }
 
+    proof one_more_span(earlier, segments, spans, firsts, span, joint, end)
+    spans.push(span)
     joint = end
+    spec firsts = firsts + [segments.size]
   }
 
   tree = Tree.new(segments.map(bounding_rectangle))
   error_bound = error_bound_of(joint.station, segments.size)
-  Road { spans, length: joint.station, error_bound, segments, tree }
+  Road { spans, length: joint.station, error_bound, segments, tree, firsts: proof_only(firsts) }
 }
 
 // The position and heading at a station, or none if that's beyond either end of the road. The
 // heading is from -pi to pi.
 pub fn Road.pose_at(self, station: Metres) -> Pose? {
+  claim (result is not none) == (0 <= station <= @length)
+
+  // At a joint, it's exactly the pose that the spans on both sides give.
+  claim every span in @spans {
+    (if station == span.start_station { result == span.start })
+      and (if station == span.end_station { result == span.end })
+  }
+
+  // It sums the series that covers the station.
+  claim every segment in @segments {
+    if segment.start.station <= station < segment.end.station {
+      result == segment.pose_at(segment.fraction_at(station))
+    }
+  }
+
+  proof stations_rise(@segments)
   if not (0 <= station <= @length) { return none }
 
   segment = @segments[@segments.partition_point(each => each.start.station <= station) - 1]
@@ -227,6 +265,12 @@ fn bounding_rectangle(segment: Segment) -> Rectangle {
 }
 
 fn check_pieces(pieces: [Piece]) fails Refusal {
+  claim if succeeds {
+    pieces.size > 0 and every piece in pieces { piece.length > 0 and plans.fits_format(piece) }
+  }
+
+  claim if fails :too_tight(index) { index < pieces.size and not plans.fits_format(pieces[index]) }
+
   if pieces.is_empty() { fail :no_pieces }
 
   var length: Metres = 0
@@ -240,11 +284,20 @@ fn check_pieces(pieces: [Piece]) fails Refusal {
 // Adds a piece's segments, and returns where it ends.
 fn lay(index: Size, piece: Piece, start: Joint, edit segments: List<Segment>) -> Joint
     fails Refusal {
-  proved require leads_to(segments, start)
-  claim if succeeds { leads_to(segments, result) }
+  proved require leads_to(segments, start) and units.is_wrapped(start.heading)
+  claim if succeeds {
+    leads_to(segments, result) and units.is_wrapped(result.heading)
+  }
+
+  claim if succeeds { result.station == start.station + piece.length }
+  claim if succeeds { extends(segments, old segments, index, start, result) }
 
   var joint = start
   for shape in plans.split(piece) {
+    invariant leads_to(segments, joint) and units.is_wrapped(joint.heading)
+    invariant _rest.piece == piece and joint.station == start.station + _rest.done
+    invariant extends(segments, old segments, index, start, joint)
+
     segment = Segment.new(index, joint, shape)
     if not segment.is_on_grid() { fail :leaves_grid(index) }
     joint = segment.end

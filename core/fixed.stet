@@ -76,6 +76,8 @@ pub fn Area.root(self) -> Fixed {
 // way.
 pub fn ratio(part: i128, total: i128) -> Fraction {
   require 0 <= part <= total, total > 0
+  claim if part == 0 { result == 0 }
+  claim if part == total { result == whole }
 
   excess = max(u128.wrap(total).bit_width() - 64, 0)
   Int(((part >> excess) << fraction_bits) / (total >> excess))

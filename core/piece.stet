@@ -59,7 +59,8 @@ pub fn is_too_tight(piece: Piece) -> Bool {
 
 // Walks along a piece, and halves its stride whenever the next part would converge slowly. That
 // can't go on forever, since a part that's a nanometre long turns by a microradian at most.
-pub type Parts { piece: Piece, done: Metres, stride: Metres }
+pub type Parts { pub readonly piece: Piece, pub readonly done: Metres, stride: Metres }
+  claim 0 <= @done <= @piece.length and @stride > 0
 
 pub fn split(piece: Piece) -> Parts {
   require piece.length > 0, not is_too_tight(piece)
@@ -69,6 +70,14 @@ pub fn split(piece: Piece) -> Parts {
 
 pub Parts is Iterator {
   fn next(edit self) -> Part? {
+    // The parts add up to the piece.
+    claim @piece == old @piece
+    claim if result is some(found) {
+      found.length > 0 and @done == old @done + found.length
+    } else {
+      @done == old @done and @done == @piece.length
+    }
+
     while @done < @piece.length {
       if part_at(@piece, @done, min(@stride, @piece.length - @done)) is some(found) {
         @done += found.length

@@ -4,7 +4,8 @@ import ./fixed { Fixed, Fraction, area, ratio, whole }
 import ./piece { Part }
 import ./series { Series, Sweep, direction_of }
 import ./units {
-  Metres, Point, Radians, from_metres, from_radians, nanometre, to_metres, to_radians, wrap_angle,
+  Metres, Point, Radians, from_metres, from_radians, is_wrapped, nanometre, to_metres, to_radians,
+  wrap_angle,
 }
 import ./vector { Vector }
 
@@ -16,11 +17,20 @@ pub type Side = left | right | in_line
 // A heading is measured anticlockwise from the x axis.
 pub data Pose { point: Point, heading: Radians }
 
+// The same pose, with its heading brought within -pi to pi.
+pub spec fn Pose.wrapped(self) -> Pose {
+  if -3.141592653589793 <= @heading <= 3.141592653589793 { return self }
+  Pose { point: @point, heading: to_radians(wrap_angle(from_radians(@heading))) }
+}
+
 // A pose at full precision, and how far along the road it is. It's what each segment hands to the
 // next, so rounding to nanometres never builds up.
 pub data Joint { station: Metres, position: Vector, direction: Vector, heading: Fixed }
 
 pub fn Joint.first(pose: Pose) -> Joint {
+  claim result.station == 0 and is_wrapped(result.heading)
+  claim result.pose() == pose.wrapped()
+
   heading = wrap_angle(from_radians(pose.heading))
   position = Vector.from_point(pose.point)
   Joint { station: 0, position, direction: direction_of(heading), heading }
@@ -39,9 +49,14 @@ pub type Segment {
   series: Series,
 }
   claim @series.adds_up_between(@start.position, @end.position)
+  claim @start.station < @end.station
+  claim is_wrapped(@start.heading)
+  claim @end.heading == wrap_angle(@start.heading + @sweep.turn_at(whole))
 
 pub fn Segment.new(piece: Size, start: Joint, shape: Part) -> Segment {
-  claim result.start == start
+  proved require shape.length > 0 and is_wrapped(start.heading)
+  claim result.piece == piece and result.start == start
+  claim result.end.station == start.station + shape.length and is_wrapped(result.end.heading)
 
   length = from_metres(shape.length)
   series = Series.new(start.direction, shape.sweep, length)
@@ -56,6 +71,9 @@ pub fn Segment.new(piece: Size, start: Joint, shape: Part) -> Segment {
 }
 
 pub fn Segment.fraction_at(self, station: Metres) -> Fraction {
+  claim if station == @start.station { result == 0 }
+  claim if station == @end.station { result == whole }
+
   ratio((station - @start.station).units, (@end.station - @start.station).units)
 }
 
@@ -77,6 +95,9 @@ pub fn Segment.side_of(self, at: Fraction, other: Vector) -> Side {
 }
 
 pub fn Segment.pose_at(self, at: Fraction) -> Pose {
+  claim if at == 0 { result == @start.pose() }
+  claim if at == whole { result == @end.pose() }
+
   Pose { point: @position_at(at).to_point(), heading: to_radians(@heading_at(at)) }
 }
 

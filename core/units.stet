@@ -23,11 +23,15 @@ pub fn Point.is_on_grid(self) -> Bool {
 }
 
 pub fn from_metres(length: Metres) -> Fixed {
+  claim to_metres(result) == length
+
   steps = length.units
   one * (steps / steps_per_metre) + one * (steps % steps_per_metre) / steps_per_metre
 }
 
 pub fn from_radians(angle: Radians) -> Fixed {
+  claim (i128(result) * steps_per_radian - angle.units * i128(one)).abs() <= steps_per_radian
+
   Fixed(
     i128(one).mul_div(angle.units, steps_per_radian, :half_even)
       else panic("any angle is under 2^14")
@@ -46,9 +50,14 @@ pub fn to_radians(angle: Fixed) -> Radians { Radians.units(nearest_step(angle, s
 
 // The same direction, as an angle from -pi to pi.
 pub fn wrap_angle(angle: Fixed) -> Fixed {
+  claim is_wrapped(result) and (i128(angle) - i128(result)) % (2 * i128(pi)) == 0
+  claim if is_wrapped(angle) { result == angle }
+
   if -pi <= angle <= pi { return angle }
   Fixed(i128(angle + pi).floor_mod(i128(pi * 2))) - pi
 }
+
+pub spec fn is_wrapped(angle: Fixed) -> Bool { -pi <= angle <= pi }
 
 // The lowest 32 bits are dropped to make room for the product. They're far smaller than any step.
 fn nearest_step(value: Fixed, steps_per_unit: Int) -> Int {

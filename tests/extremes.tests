@@ -6,6 +6,15 @@ import ./drawn { any_pose_on, any_road }
 
 type OnGrid = Point where it.is_on_grid()
 
+test "the pose at each joint is the one that its spans give" (seed: u64, heading: Radians) {
+  var rng = random.new(seed)
+  road = any_road(edit rng, heading)
+  for span in road.spans {
+    expect road.pose_at(span.start_station) == span.start
+    expect road.pose_at(span.end_station) == span.end
+  }
+}
+
 test "nothing that touches the road is clear" (seed: u64, heading: Radians, far: OnGrid) {
   var rng = random.new(seed)
   road = any_road(edit rng, heading)
