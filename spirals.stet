@@ -112,6 +112,7 @@ pub type Road {
   claim @spans.size > 0 and @spans[0].start_station == 0
   claim @spans[@spans.size - 1].end_station == @length
   claim are_shared_out(@segments, @spans, @firsts)
+  claim @tree.leaves().size == @segments.size
 
 // ACCURACY.md puts the drift of n segments over L metres under (n + 1) (L + 1) 2^-82 m. The bound
 // is the next whole nanometre above that, and one more for the answer itself.

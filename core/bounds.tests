@@ -20,11 +20,9 @@ test "a search finds the nearest leaf" (spots: List<Spot>, spot: Spot) {
   target = around_spot(spot)
   gaps = spots.map(leaf => around_spot(leaf).squared_gap(target))
 
-  var least = no_limit
-  Tree.new(spots.map(around_spot)).visit_near(target, 0, spots.size, no_limit, index => {
-    least = min(least, gaps[index])
-    least
-  })
+  tree = Tree.new(spots.map(around_spot))
+  var least = no_limit, walk = tree.walk(target, 0, spots.size)
+  while walk.next_within(least) is some(index) { least = min(least, gaps[index]) }
 
   expect least == gaps.min()
 }
@@ -34,11 +32,8 @@ test "with no limit, a search visits just the leaves in its range, once each" {
     tree = Tree.new(List.filled_by(size, n => around_spot((i8(n), 0))))
     for first in 0..size {
       for end in first + 1..=size {
-        var visited = List<Int>()
-        tree.visit_near(around_spot((5, 5)), first, end, no_limit, index => {
-          visited.push(index)
-          no_limit
-        })
+        var visited = List<Int>(), walk = tree.walk(around_spot((5, 5)), first, end)
+        while walk.next_within(no_limit) is some(index) { visited.push(index) }
 
         expect visited.sorted() == List.filled_by(end - first, n => first + n)
       }

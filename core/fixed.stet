@@ -22,6 +22,9 @@ pub type Fraction = Int where -whole <= it <= whole
 pub const one = Fixed(i128(1) << fixed_bits)
 pub const whole = 1 << fraction_bits
 
+// A number as an integer of any size, for claims.
+pub spec fn Fixed.steps(self) -> Int { i128(self) }
+
 // Both factors have to be under 2^30 in size. Every product here is rounded down.
 pub inline fn Fixed.times(self, other: Fixed) -> Fixed {
   claim is_rounded_down(i128(result), i128(self), i128(other), 1 << 96)

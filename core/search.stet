@@ -41,14 +41,14 @@ data Probe {
 // Searches the segments in first..end. The tree has a leaf for each segment.
 pub fn closest(segments: [Segment], tree: Tree, first: Size, end: Size, target: Target) -> Closest {
   require first < end <= segments.size
+  proved require tree.leaves().size == segments.size
 
   gap = target.gap_to(segments[first].start.position)
   var best = Closest { segment: first, at: 0, squared_distance: gap.dot(gap) }
-  outline = Rectangle.around(target.from, target.to)
-  tree.visit_near(outline, first, end, best.square_to_beat(), index => {
+  var walk = tree.walk(Rectangle.around(target.from, target.to), first, end)
+  while walk.next_within(best.square_to_beat()) is some(index) {
     best.improve_on(index, segments[index], target)
-    best.square_to_beat()
-  })
+  }
 
   best
 }

@@ -5,6 +5,12 @@ import ./units { Point, from_metres, to_metres }
 
 pub data Vector { x: Fixed = 0, y: Fixed = 0 }
 
+// In steps of 2^-192, with no rounding.
+pub spec fn Vector.exact_squared_distance(self, other: Vector) -> Int {
+  (across, up) = (@x.steps() - other.x.steps(), @y.steps() - other.y.steps())
+  across * across + up * up
+}
+
 pub fn Vector.from_point(point: Point) -> Vector {
   Vector { x: from_metres(point.x), y: from_metres(point.y) }
 }
