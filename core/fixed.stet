@@ -25,6 +25,11 @@ pub const whole = 1 << fraction_bits
 // A number as an integer of any size, for claims.
 pub spec fn Fixed.steps(self) -> Int { i128(self) }
 
+// Whether its size is at most this many whole units.
+pub spec fn Fixed.is_within(self, limit: Int) -> Bool {
+  -limit * (1 << 96) <= @steps() <= limit * (1 << 96)
+}
+
 // Both factors have to be under 2^30 in size. Every product here is rounded down.
 pub inline fn Fixed.times(self, other: Fixed) -> Fixed {
   claim is_rounded_down(i128(result), i128(self), i128(other), 1 << 96)

@@ -23,6 +23,8 @@ pub data Piece { length: Metres, start: Bend, end: Bend }
 // A part of a piece that one series can cover.
 pub data Part { length: Metres, sweep: Sweep }
 
+pub spec fn Part.fits_series(self) -> Bool { 0 < @length <= 4_096 and @sweep.is_gentle() }
+
 pub fn Piece.straight(length: Metres) -> Piece {
   Piece { length, start: :straight, end: :straight }
 }
@@ -73,7 +75,7 @@ pub Parts is Iterator {
     // The parts add up to the piece.
     claim @piece == old @piece
     claim if result is some(found) {
-      found.length > 0 and @done == old @done + found.length
+      found.fits_series() and @done == old @done + found.length
     } else {
       @done == old @done and @done == @piece.length
     }
@@ -93,6 +95,9 @@ pub Parts is Iterator {
 
 // Returns none if one series can't cover this much.
 fn part_at(piece: Piece, from: Metres, length: Metres) -> Part? {
+  proved require length > 0
+  claim if result is some(found) { found.length == length and found.fits_series() }
+
   if length > max_part_length { return none }
 
   sweep = Sweep {

@@ -27,8 +27,13 @@ pub spec fn Pose.wrapped(self) -> Pose {
 // next, so rounding to nanometres never builds up.
 pub data Joint { station: Metres, position: Vector, direction: Vector, heading: Fixed }
 
+// The first joint takes eight series, and there's at most one more for each nanometre of road.
+pub spec fn Joint.is_sound(self) -> Bool {
+  @station >= 0 and is_wrapped(@heading) and @direction.is_unit_after(8 + @station.units)
+}
+
 pub fn Joint.first(pose: Pose) -> Joint {
-  claim result.station == 0 and is_wrapped(result.heading)
+  claim result.station == 0 and result.is_sound()
   claim result.pose() == pose.wrapped()
 
   heading = wrap_angle(from_radians(pose.heading))
@@ -50,13 +55,13 @@ pub type Segment {
 }
   claim @series.adds_up_between(@start.position, @end.position)
   claim @start.station < @end.station
-  claim is_wrapped(@start.heading)
+  claim @start.is_sound() and @end.is_sound()
   claim @end.heading == wrap_angle(@start.heading + @sweep.turn_at(whole))
 
 pub fn Segment.new(piece: Size, start: Joint, shape: Part) -> Segment {
-  proved require shape.length > 0 and is_wrapped(start.heading)
+  proved require shape.fits_series() and start.is_sound()
   claim result.piece == piece and result.start == start
-  claim result.end.station == start.station + shape.length and is_wrapped(result.end.heading)
+  claim result.end.station == start.station + shape.length
 
   length = from_metres(shape.length)
   series = Series.new(start.direction, shape.sweep, length)

@@ -8,6 +8,8 @@
 //
 // The position is the integral of d, times the curve's length.
 
+part proofs/direction
+
 import ./fixed { Fixed, Fraction, one, whole }
 import ./vector { Vector }
 
@@ -34,7 +36,18 @@ pub fn Sweep.rate_at(self, at: Fraction) -> Fixed { @start_rate + @rate_change()
 // The angle turned since the start.
 pub fn Sweep.turn_at(self, at: Fraction) -> Fixed { (@start_rate + @rate_at(at)).scaled(at) / 2 }
 
+// What converges_quickly tests, for claims.
+pub spec fn Sweep.is_gentle(self) -> Bool {
+  -(1 << 95) <= @start_rate.steps() <= 1 << 95
+    and -(1 << 95) <= @end_rate.steps() <= 1 << 95
+    and -(1 << 93) <= @exact_change() <= 1 << 93
+}
+
+spec fn Sweep.exact_change(self) -> Int { @end_rate.steps() - @start_rate.steps() }
+
 pub fn Sweep.converges_quickly(self) -> Bool {
+  claim result == @is_gentle()
+
   @fastest_rate() <= max_rate and @rate_change().abs() <= max_rate_change
 }
 
@@ -42,6 +55,7 @@ pub fn Sweep.converges_quickly(self) -> Bool {
 pub type Series { terms: List<Vector>, pub readonly end_direction: Vector }
   // The ceiling is written out, so that raising max_terms can't raise it unnoticed.
   claim @terms.size <= 32
+  claim every term in @terms { term.is_within(5_000) }
 
 // Whether the terms add up to exactly the way from one position to another.
 pub spec fn Series.adds_up_between(self, from: Vector, to: Vector) -> Bool {
@@ -56,18 +70,77 @@ spec fn adds_up(terms: [Vector], from: Vector, to: Vector) -> Bool {
 // `direction` is the unit vector that the curve sets off along.
 pub fn Series.new(direction: Vector, sweep: Sweep, length: Fixed) -> Series {
   require sweep.converges_quickly()
+  proved require direction.is_unit_after(1 << 64) and 0 <= length and length.is_within(4_096)
+
+  // Following a curve turns the direction, and hardly stretches it.
+  claim is_as_long(result.end_direction, direction)
 
   var terms = [Vector {}; max_terms], count = 0, end_direction = Vector {}
   var previous = Vector {}, coefficient = direction
+  spec var summed: List<Vector> = []
+  proof unit_is_under_ceiling(direction)
   while count < max_terms and not (is_negligible(previous) and is_negligible(coefficient)) {
-    terms[count] = coefficient.times(length.times(reciprocals[count]))
+    invariant summed.size == count and is_on_course(summed, coefficient, sweep)
+    invariant previous == item(summed, count - 1) and (summed + [coefficient])[0] == direction
+    invariant adds_up(summed, Vector {}, end_direction) and end_direction.is_within(2 * count)
+    invariant every term in terms { term.is_within(5_000) }
+
+    proof ceilings_fall(count)
+    terms[count] = term_of(count, coefficient, length)
     end_direction = end_direction.plus(coefficient)
-    pull = coefficient.times(sweep.start_rate).plus(previous.times(sweep.rate_change()))
-    (previous, coefficient) = (coefficient, pull.left().times(reciprocals[count]))
+    next = next_coefficient(count, previous, coefficient, sweep)
+    proof stays_on_course(summed, coefficient, next, sweep)
+    spec summed = summed + [coefficient]
+    (previous, coefficient) = (coefficient, next)
     count += 1
   }
 
+  proof sum_is_as_long(summed, coefficient, sweep, end_direction)
   Series { terms: copy terms[..count], end_direction }
+}
+
+// Integrates c[n].
+inline fn term_of(n: Int, coefficient: Vector, length: Fixed) -> Vector {
+  proved require 0 <= n < max_terms and is_under(coefficient, first_ceiling)
+  proved require 0 <= length and length.is_within(4_096)
+  claim result.is_within(5_000)
+
+  proof reciprocal_is_close(n)
+  share = length.times(reciprocals[n])
+  prove 0 <= share and share.is_within(4_096)
+  coefficient.times(share)
+}
+
+// Works out c[n + 1] from c[n - 1] and c[n].
+inline fn next_coefficient(n: Int, previous: Vector, coefficient: Vector, sweep: Sweep) -> Vector {
+  proved require 0 <= n < max_terms and sweep.is_gentle()
+  proved require is_under(previous, ceiling(n - 1)) and is_under(coefficient, ceiling(n))
+  claim is_under(result, ceiling(n + 1))
+  claim follows(n + 1, previous, coefficient, result, sweep, 100)
+
+  pull = coefficient.times(sweep.start_rate).plus(previous.times(sweep.rate_change()))
+  next = pull.left().times(reciprocals[n])
+  proof {
+    unfold follows(n + 1, previous, coefficient, next, sweep, 100)
+    coordinate_follows(
+      n,
+      -previous.y.steps(),
+      -coefficient.y.steps(),
+      sweep,
+      -pull.y.steps(),
+      next.x.steps(),
+    )
+    coordinate_follows(
+      n,
+      previous.x.steps(),
+      coefficient.x.steps(),
+      sweep,
+      pull.x.steps(),
+      next.y.steps(),
+    )
+  }
+
+  next
 }
 
 pub fn Series.offset_at(self, at: Fraction) -> Vector {
@@ -100,10 +173,16 @@ pub fn Series.motion_at(self, at: Fraction) -> (Vector, Vector) {
 // The cosine and sine of a heading, found by following eight arcs that each turn an eighth of it.
 pub fn direction_of(heading: Fixed) -> Vector {
   require heading.abs() <= max_rate * 8
+  claim result.is_unit_after(8)
 
   eighth = Sweep { start_rate: heading / 8, end_rate: heading / 8 }
   var direction = Vector { x: one }
-  for _ in 0..8 { direction = Series.new(direction, eighth, one).end_direction }
+  for done in 0..8 {
+    invariant direction.is_unit_after(done)
+
+    direction = Series.new(direction, eighth, one).end_direction
+  }
+
   direction
 }
 

@@ -24,6 +24,7 @@ pub fn Point.is_on_grid(self) -> Bool {
 
 pub fn from_metres(length: Metres) -> Fixed {
   claim to_metres(result) == length
+  claim (result.steps() * steps_per_metre - length.units * one.steps()).abs() < steps_per_metre
 
   steps = length.units
   one * (steps / steps_per_metre) + one * (steps % steps_per_metre) / steps_per_metre

@@ -5,10 +5,23 @@ import ./units { Point, from_metres, to_metres }
 
 pub data Vector { x: Fixed = 0, y: Fixed = 0 }
 
-// In steps of 2^-192, with no rounding.
+pub spec fn Vector.is_within(self, limit: Int) -> Bool {
+  @x.is_within(limit) and @y.is_within(limit)
+}
+
+// These two are in steps of 2^-192, with no rounding.
+pub spec fn Vector.exact_dot(self, other: Vector) -> Int {
+  @x.steps() * other.x.steps() + @y.steps() * other.y.steps()
+}
+
 pub spec fn Vector.exact_squared_distance(self, other: Vector) -> Int {
   (across, up) = (@x.steps() - other.x.steps(), @y.steps() - other.y.steps())
   across * across + up * up
+}
+
+// Whether its squared length is 1, give or take 2^-66 for each series that it has been through.
+pub spec fn Vector.is_unit_after(self, series_count: Int) -> Bool {
+  -series_count * (1 << 126) <= @exact_dot(self) - (1 << 192) <= series_count * (1 << 126)
 }
 
 pub fn Vector.from_point(point: Point) -> Vector {
