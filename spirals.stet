@@ -142,7 +142,7 @@ pub fn Road.new(start: Pose, pieces: [Piece]) -> Road fails Refusal {
   spec var firsts: List<Size> = [0]
   for index, piece in pieces {
     invariant spans.size == index and are_shared_out(segments, spans, firsts)
-    invariant leads_to(segments, joint) and joint.is_sound()
+    invariant leads_to(segments, joint)
     invariant if index == 0 {
       joint.station == 0 and joint.pose() == start.wrapped()
     } else {
@@ -192,7 +192,9 @@ pub fn Road.pose_at(self, station: Metres) -> Pose? {
   proof stations_rise(@segments)
   if not (0 <= station <= @length) { return none }
 
-  segment = @segments[@segments.partition_point(each => each.start.station <= station) - 1]
+  index = @segments.partition_point(each => each.start.station <= station) - 1
+  proof joints_agree(self, index, station)
+  segment = @segments[index]
   segment.pose_at(segment.fraction_at(station))
 }
 
@@ -285,15 +287,15 @@ fn check_pieces(pieces: [Piece]) fails Refusal {
 // Adds a piece's segments, and returns where it ends.
 fn lay(index: Size, piece: Piece, start: Joint, edit segments: List<Segment>) -> Joint
     fails Refusal {
-  proved require leads_to(segments, start) and start.is_sound()
-  claim if succeeds { leads_to(segments, result) and result.is_sound() }
+  proved require leads_to(segments, start)
+  claim if succeeds { leads_to(segments, result) }
 
   claim if succeeds { result.station == start.station + piece.length }
   claim if succeeds { extends(segments, old segments, index, start, result) }
 
   var joint = start
   for shape in plans.split(piece) {
-    invariant leads_to(segments, joint) and joint.is_sound()
+    invariant leads_to(segments, joint)
     invariant _rest.piece == piece and joint.station == start.station + _rest.done
     invariant extends(segments, old segments, index, start, joint)
 

@@ -3,6 +3,7 @@
 part proofs/tree
 
 import ./fixed { Area }
+import ./sizes { square_grows }
 import ./vector { Vector }
 
 // The sides are in coarse steps, so that each is one machine word.

@@ -54,6 +54,7 @@ pub inline fn Area.scaled(self, by: Fraction) -> Area { Area(fraction_of(i128(se
 
 pub fn Fixed.share_of(self, total: Fixed) -> Fixed {
   require -total <= self <= total, total > 0
+  claim result.is_within(1) and (result >= 0) == (self >= 0)
 
   Fixed(i128(self).mul_div(i128(one), i128(total), :floor) else panic("a share is at most 1"))
 }
@@ -102,6 +103,7 @@ inline fn shifted_product(a: i128, b: i128, shift: Int) -> i128 {
 
 inline fn fraction_of(n: i128, by: Fraction) -> i128 {
   claim is_rounded_down(result, n, by, whole)
+  claim -max(n, -n) <= result <= max(n, -n)
 
   ((high_word(n) * by) << (64 - fraction_bits)) + ((low_word(n) * by) >> fraction_bits)
 }

@@ -35,6 +35,7 @@ pub spec fn Joint.is_sound(self) -> Bool {
 pub fn Joint.first(pose: Pose) -> Joint {
   claim result.station == 0 and result.is_sound()
   claim result.pose() == pose.wrapped()
+  claim if pose.point.is_on_grid() { result.position.is_on_grid() }
 
   heading = wrap_angle(from_radians(pose.heading))
   position = Vector.from_point(pose.point)
@@ -56,10 +57,12 @@ pub type Segment {
   claim @series.adds_up_between(@start.position, @end.position)
   claim @start.station < @end.station
   claim @start.is_sound() and @end.is_sound()
+  claim @start.position.is_on_grid() and @end.position.is_within(250_170_000)
+  claim @length >= 0 and @length.is_within(4_096) and @sweep.is_gentle()
   claim @end.heading == wrap_angle(@start.heading + @sweep.turn_at(whole))
 
 pub fn Segment.new(piece: Size, start: Joint, shape: Part) -> Segment {
-  proved require shape.fits_series() and start.is_sound()
+  proved require shape.fits_series() and start.is_sound() and start.position.is_on_grid()
   claim result.piece == piece and result.start == start
   claim result.end.station == start.station + shape.length
 
@@ -108,6 +111,9 @@ pub fn Segment.pose_at(self, at: Fraction) -> Pose {
 
 // The lowest and highest corners of a rectangle that holds the whole curve.
 pub fn Segment.corners(self) -> (Vector, Vector) {
+  claim result.0.is_near_grid() and result.1.is_near_grid()
+  claim result.0.x <= @end.position.x <= result.1.x and result.0.y <= @end.position.y <= result.1.y
+
   (a, b) = (@start.position, @end.position)
 
   // A curve strays from its chord by at most an eighth of its greatest second derivative.
@@ -118,6 +124,8 @@ pub fn Segment.corners(self) -> (Vector, Vector) {
 }
 
 pub fn Segment.is_on_grid(self) -> Bool {
+  claim if result { @end.position.is_on_grid() }
+
   (low, high) = @corners()
   low.to_point().is_on_grid() and high.to_point().is_on_grid()
 }

@@ -11,6 +11,7 @@
 part proofs/direction
 
 import ./fixed { Fixed, Fraction, one, whole }
+import ./sizes { factor_is_within, is_near, product_is_within }
 import ./vector { Vector }
 
 pub const max_terms = 32
@@ -22,6 +23,11 @@ const max_rate_change = one / 8
 
 // A coefficient this small is rounding noise. After two in a row, the rest are smaller still.
 const negligible: Fixed = 4
+
+// Limits on coordinates, in metres. They're far above what's reached, but rule out overflow.
+const max_term = 5_000
+const max_offset = max_terms * max_term
+pub const max_velocity = max_terms * max_offset
 
 // Item n is 1 / (n + 1).
 const reciprocals: List<Fixed> = List.filled_by(max_terms, n => one / (n + 1))
@@ -55,7 +61,7 @@ pub fn Sweep.converges_quickly(self) -> Bool {
 pub type Series { terms: List<Vector>, pub readonly end_direction: Vector }
   // The ceiling is written out, so that raising max_terms can't raise it unnoticed.
   claim @terms.size <= 32
-  claim every term in @terms { term.is_within(5_000) }
+  claim every term in @terms { term.is_within(max_term) }
 
 // Whether the terms add up to exactly the way from one position to another.
 pub spec fn Series.adds_up_between(self, from: Vector, to: Vector) -> Bool {
@@ -83,7 +89,7 @@ pub fn Series.new(direction: Vector, sweep: Sweep, length: Fixed) -> Series {
     invariant summed.size == count and is_on_course(summed, coefficient, sweep)
     invariant previous == item(summed, count - 1) and (summed + [coefficient])[0] == direction
     invariant adds_up(summed, Vector {}, end_direction) and end_direction.is_within(2 * count)
-    invariant every term in terms { term.is_within(5_000) }
+    invariant every term in terms { term.is_within(max_term) }
 
     proof ceilings_fall(count)
     terms[count] = term_of(count, coefficient, length)
@@ -103,7 +109,7 @@ pub fn Series.new(direction: Vector, sweep: Sweep, length: Fixed) -> Series {
 inline fn term_of(n: Int, coefficient: Vector, length: Fixed) -> Vector {
   proved require 0 <= n < max_terms and is_under(coefficient, first_ceiling)
   proved require 0 <= length and length.is_within(4_096)
-  claim result.is_within(5_000)
+  claim result.is_within(max_term)
 
   proof reciprocal_is_close(n)
   share = length.times(reciprocals[n])
@@ -146,12 +152,14 @@ inline fn next_coefficient(n: Int, previous: Vector, coefficient: Vector, sweep:
 pub fn Series.offset_at(self, at: Fraction) -> Vector {
   claim if at == 0 { result == Vector {} }
   claim if at == whole { @adds_up_between(Vector {}, result) }
+  claim result.is_within(max_offset)
 
   var sum = Vector {}
   for index, term in reverse @terms {
     // At either end, scaling rounds nothing away.
     invariant if at == 0 { sum == Vector {} }
     invariant if at == whole { adds_up(@terms[index..], Vector {}, sum) }
+    invariant sum.is_within((@terms.size - index) * max_term)
 
     sum = sum.plus(term).scaled(at)
   }
@@ -161,8 +169,13 @@ pub fn Series.offset_at(self, at: Fraction) -> Vector {
 
 // The offset, and its derivative with respect to u.
 pub fn Series.motion_at(self, at: Fraction) -> (Vector, Vector) {
+  claim result.0.is_within(max_offset) and result.1.is_within(max_velocity)
+
   var offset = Vector {}, velocity = Vector {}
-  for term in reverse @terms {
+  for index, term in reverse @terms {
+    invariant offset.is_within((@terms.size - index) * max_term)
+    invariant velocity.is_within((@terms.size - index) * max_offset)
+
     sum = offset.plus(term)
     (offset, velocity) = (sum.scaled(at), velocity.scaled(at).plus(sum))
   }

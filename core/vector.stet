@@ -1,6 +1,9 @@
 // Positions and directions in the plane, in fixed point.
 
+part proofs/unit
+
 import ./fixed { Area, Fixed, Fraction, area, one }
+import ./sizes { is_near, product_is_within }
 import ./units { Point, from_metres, to_metres }
 
 pub data Vector { x: Fixed = 0, y: Fixed = 0 }
@@ -8,6 +11,12 @@ pub data Vector { x: Fixed = 0, y: Fixed = 0 }
 pub spec fn Vector.is_within(self, limit: Int) -> Bool {
   @x.is_within(limit) and @y.is_within(limit)
 }
+
+// On the grid, give or take a metre.
+pub spec fn Vector.is_on_grid(self) -> Bool { @is_within(250_000_001) }
+
+// As far as a series that starts on the grid is proved to stay.
+pub spec fn Vector.is_near_grid(self) -> Bool { @is_within(250_200_000) }
 
 // These two are in steps of 2^-192, with no rounding.
 pub spec fn Vector.exact_dot(self, other: Vector) -> Int {
@@ -22,6 +31,20 @@ pub spec fn Vector.exact_squared_distance(self, other: Vector) -> Int {
 // Whether its squared length is 1, give or take 2^-66 for each series that it has been through.
 pub spec fn Vector.is_unit_after(self, series_count: Int) -> Bool {
   -series_count * (1 << 126) <= @exact_dot(self) - (1 << 192) <= series_count * (1 << 126)
+}
+
+// Whether its length is at most 1, give or take rounding.
+pub spec fn Vector.is_short(self) -> Bool {
+  @is_within(2) and @exact_dot(self) <= (1 << 192) + (1 << 102)
+}
+
+// Whether neither coordinate has the opposite sign to the other vector's.
+pub spec fn Vector.shares_quadrant(self, other: Vector) -> Bool {
+  has_sign_of(@x, other.x) and has_sign_of(@y, other.y)
+}
+
+spec fn has_sign_of(a: Fixed, b: Fixed) -> Bool {
+  if b >= 0 { a >= 0 } else { a <= 0 }
 }
 
 pub fn Vector.from_point(point: Point) -> Vector {
@@ -47,10 +70,32 @@ pub fn Vector.along(self, axis: Vector) -> Fixed { @x.times(axis.x) + @y.times(a
 
 pub fn Vector.unit(self) -> Vector {
   require self != Vector {}
+  claim result.is_short() and result.shares_quadrant(self)
 
   // This has a length from 1 to the root of 2. From there, eight of Newton's steps make it 1.
   longest = max(@x.abs(), @y.abs())
   var unit = Vector { x: @x.share_of(longest), y: @y.share_of(longest) }
-  for _ in 0..8 { unit = unit.times((one * 3 - unit.along(unit)) / 2) }
+  for done in 0..8 {
+    invariant unit.shares_quadrant(self)
+    invariant if done == 0 { unit.is_within(1) } else { unit.is_short() }
+
+    unit = unit.nearer_unit()
+  }
+
   unit
+}
+
+fn Vector.nearer_unit(self) -> Vector {
+  proved require @is_within(1) or @is_short()
+  claim result.is_short()
+  claim every other: Vector {
+    if @shares_quadrant(other) { result.shares_quadrant(other) }
+  }
+
+  square = @along(self)
+  factor = (one * 3 - square) / 2
+  proof factor_never_overshoots(self, square.steps(), factor.steps())
+  nearer = @times(factor)
+  proof rounding_keeps_it_short(self, factor.steps(), nearer)
+  nearer
 }

@@ -6,8 +6,12 @@ spec fn is_unbroken(segments: [Segment]) -> Bool {
   every i in 1..segments.size { segments[i].start == segments[i - 1].end }
 }
 
+// Whether the segments end at this joint, and another can start from it.
 spec fn leads_to(segments: [Segment], joint: Joint) -> Bool {
-  is_unbroken(segments) and (segments.size == 0 or segments[segments.size - 1].end == joint)
+  joint.is_sound()
+    and joint.position.is_on_grid()
+    and is_unbroken(segments)
+    and (segments.size == 0 or segments[segments.size - 1].end == joint)
 }
 
 spec fn Span.runs_between(self, start: Joint, end: Joint) -> Bool {
@@ -67,5 +71,39 @@ proof fn stations_rise(segments: [Segment]) {
   require is_unbroken(segments)
   claim every j in 0..segments.size {
     every i in 0..j { segments[i].end.station <= segments[j].start.station }
+  }
+}
+
+spec fn has_joint(segment: Segment, station: Metres, pose: Pose) -> Bool {
+  (segment.start.station == station and segment.start.pose() == pose)
+    or (segment.end.station == station and segment.end.pose() == pose)
+}
+
+// If a span starts or ends at a station, any segment that reaches that station has the same joint.
+proof fn joints_agree(road: Road, index: Int, station: Metres) {
+  require 0 <= index < road.segments.size
+  require road.segments[index].start.station <= station <= road.segments[index].end.station
+  claim every piece, span in road.spans {
+    (if station == span.start_station { has_joint(road.segments[index], station, span.start) })
+      and (if station == span.end_station { has_joint(road.segments[index], station, span.end) })
+  } by {
+    only_neighbours_meet(road.segments, index, road.firsts[piece], station)
+    only_neighbours_meet(road.segments, index, road.firsts[piece + 1] - 1, station)
+  }
+}
+
+proof fn only_neighbours_meet(segments: [Segment], i: Int, j: Int, station: Metres) {
+  require is_unbroken(segments), 0 <= i < segments.size, 0 <= j < segments.size
+  require segments[i].start.station <= station <= segments[i].end.station
+  claim if station == segments[j].start.station { i == j or i == j - 1 }
+  claim if station == segments[j].end.station { i == j or i == j + 1 }
+
+  stations_rise(segments)
+  if i + 1 < j {
+    prove segments[i + 1].end.station <= segments[j].start.station
+  }
+
+  if j + 1 < i {
+    prove segments[j + 1].end.station <= segments[i].start.station
   }
 }

@@ -27,8 +27,6 @@ spec fn ceiling(n: Int) -> Int { ceilings.get(n + 1) else 0 }
 
 spec fn item(coefficients: [Vector], n: Int) -> Vector { coefficients.get(n) else Vector {} }
 
-spec fn is_near(a: Int, b: Int, slack: Int) -> Bool { -slack <= a - b <= slack }
-
 spec fn is_under(vector: Vector, most: Int) -> Bool {
   is_near(vector.x.steps(), 0, most) and is_near(vector.y.steps(), 0, most)
 }
@@ -93,16 +91,6 @@ proof fn ceilings_fall(n: Int) {
 proof fn unit_is_under_ceiling(direction: Vector) {
   require direction.is_unit_after(1 << 64)
   claim is_under(direction, first_ceiling) and not is_under(direction, 4)
-}
-
-proof fn product_is_within(a: Int, b: Int, most_a: Int, most_b: Int) {
-  require is_near(a, 0, most_a), is_near(b, 0, most_b)
-  claim is_near(a * b, 0, most_a * most_b)
-}
-
-proof fn factor_is_within(count: Int, a: Int, most: Int) {
-  require count > 0, is_near(count * a, 0, count * most)
-  claim is_near(a, 0, most)
 }
 
 // One coordinate of next_coefficient.

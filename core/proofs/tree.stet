@@ -54,8 +54,3 @@ proof fn none_is_nearer(tree: Tree, target: Rectangle, nodes: [Node], limit: Are
     }
   }
 }
-
-proof fn square_grows(a: Int, b: Int) {
-  require 0 <= a <= max(b, -b)
-  claim a * a <= b * b
-}
