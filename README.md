@@ -37,7 +37,7 @@ That prints `3.328747324 m away, clear: false`. demo/main.stet is a longer examp
 - A curve is too tight if a radius is under 1 mm, or under 1/9,000 of the piece's length. Coordinates run to 250,000 km each way.
 
 ## What's proved
-These hold for every call that returns. Overflow is checked at run time, and would panic.
+- Building a road and asking about it never panics or overflows, whatever the input.
 - Each piece begins on exactly the coordinates, heading and station where the previous one ends, both in `spans` and in the 128-bit numbers beneath. Each series meets its two ends to the last bit. That `pose_at` picks the right series is only tested.
 - An obstacle is called clear exactly when the distance that was found exceeds the margin plus the error bound. Finding that distance is only tested.
 - No road is built from a piece that's too tight, and no other piece is refused as too tight.

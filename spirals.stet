@@ -121,8 +121,12 @@ spec fn just_covers_drift(bound: Metres, length: Metres, segment_count: Int) -> 
   (bound.units - 2) * (1 << 82) <= drift < (bound.units - 1) * (1 << 82)
 }
 
+// In nanometres.
+spec fn total_length(pieces: [Piece]) -> Int { pieces.sum(piece => piece.length.units) }
+
 // Lays the pieces end to end. Each sets off with the position and heading that the last ended on.
 pub fn Road.new(start: Pose, pieces: [Piece]) -> Road fails Refusal {
+  claim never panics
   claim if succeeds { result.spans.size == pieces.size }
   claim if succeeds { result.spans[0].start == start.wrapped() }
   claim if succeeds {
@@ -143,14 +147,16 @@ pub fn Road.new(start: Pose, pieces: [Piece]) -> Road fails Refusal {
   for index, piece in pieces {
     invariant spans.size == index and are_shared_out(segments, spans, firsts)
     invariant leads_to(segments, joint)
+    invariant joint.station.units == total_length(pieces[..index])
     invariant if index == 0 {
-      joint.station == 0 and joint.pose() == start.wrapped()
+      joint.pose() == start.wrapped()
     } else {
       spans[0].start_station == 0 and spans[0].start == start.wrapped()
     }
 
     invariant every i, done in spans { done.end_station == done.start_station + pieces[i].length }
 
+    prove total_length(pieces[..index + 1]) == (joint.station + piece.length).units
     spec earlier = segments
     end = lay(index, piece, joint, edit segments)
     span = Span {
@@ -174,6 +180,7 @@ pub fn Road.new(start: Pose, pieces: [Piece]) -> Road fails Refusal {
 // The position and heading at a station, or none if that's beyond either end of the road. The
 // heading is from -pi to pi.
 pub fn Road.pose_at(self, station: Metres) -> Pose? {
+  claim never panics
   claim (result is not none) == (0 <= station <= @length)
 
   // At a joint, it's exactly the pose that the spans on both sides give.
@@ -190,6 +197,7 @@ pub fn Road.pose_at(self, station: Metres) -> Pose? {
   }
 
   proof stations_rise(@segments)
+  proof stations_are_on_road(self)
   if not (0 <= station <= @length) { return none }
 
   index = @segments.partition_point(each => each.start.station <= station) - 1
@@ -200,6 +208,7 @@ pub fn Road.pose_at(self, station: Metres) -> Pose? {
 
 // The closest approach of the whole road. If several places tie, it's always the same one of them.
 pub fn Road.nearest(self, obstacle: Obstacle) -> Nearest fails QueryError {
+  claim never panics
   claim succeeds == obstacle.is_on_grid()
   claim if fails { fails :off_grid(point) and point == obstacle.stray_end() }
 
@@ -208,6 +217,7 @@ pub fn Road.nearest(self, obstacle: Obstacle) -> Nearest fails QueryError {
 
 // The closest approach of one piece, even if another comes closer.
 pub fn Road.nearest_on(self, piece: Int, obstacle: Obstacle) -> Nearest fails QueryError {
+  claim never panics
   claim succeeds == (0 <= piece < @spans.size and obstacle.is_on_grid())
   claim if fails :off_grid(point) { point == obstacle.stray_end() }
 
@@ -215,12 +225,14 @@ pub fn Road.nearest_on(self, piece: Int, obstacle: Obstacle) -> Nearest fails Qu
 
   first = @segments.partition_point(segment => segment.piece < piece)
   end = @segments.partition_point(segment => segment.piece <= piece)
+  prove first == @firsts[piece] and end == @firsts[piece + 1] by { firsts_rise(self) }
   @nearest_among(first, end, obstacle)
 }
 
 // Whether the whole road keeps more than a margin away from an obstacle. A case that's too close to
 // call isn't clear.
 pub fn Road.clearance(self, obstacle: Obstacle, margin: Metres) -> Clearance fails QueryError {
+  claim never panics
   claim fails == (margin < 0 or not obstacle.is_on_grid())
   claim if fails :off_grid(point) { point == obstacle.stray_end() }
   claim if succeeds { Road.nearest(self, obstacle) returned result.nearest }
@@ -244,6 +256,9 @@ pub fn Road.clearance(self, obstacle: Obstacle, margin: Metres) -> Clearance fai
 
 fn Road.nearest_among(self, first: Size, end: Size, obstacle: Obstacle) -> Nearest
     fails QueryError {
+  proved require first < end <= @segments.size
+  claim never panics
+
   (from, to) = obstacle.ends()
   if not from.is_on_grid() { fail :off_grid(from) }
   if not to.is_on_grid() { fail :off_grid(to) }
@@ -268,6 +283,11 @@ fn bounding_rectangle(segment: Segment) -> Rectangle {
 }
 
 fn check_pieces(pieces: [Piece]) fails Refusal {
+  claim never panics
+  claim if succeeds {
+    every count in 0..=pieces.size { total_length(pieces[..count]) <= Int.max_value() }
+  }
+
   claim if succeeds {
     pieces.size > 0 and every piece in pieces { piece.length > 0 and plans.fits_format(piece) }
   }
@@ -278,6 +298,9 @@ fn check_pieces(pieces: [Piece]) fails Refusal {
 
   var length: Metres = 0
   for index, piece in pieces {
+    invariant length.units == total_length(pieces[..index])
+    invariant every count in 0..=index { total_length(pieces[..count]) <= Int.max_value() }
+
     if piece.length <= 0 { fail :no_length(index) }
     if plans.is_too_tight(piece) { fail :too_tight(index) }
     length = length.checked_add(piece.length) else fail :too_long(index)
@@ -288,6 +311,9 @@ fn check_pieces(pieces: [Piece]) fails Refusal {
 fn lay(index: Size, piece: Piece, start: Joint, edit segments: List<Segment>) -> Joint
     fails Refusal {
   proved require leads_to(segments, start)
+  proved require piece.length > 0 and plans.fits_format(piece)
+  proved require (start.station + piece.length).units <= Int.max_value()
+  claim never panics
   claim if succeeds { leads_to(segments, result) }
 
   claim if succeeds { result.station == start.station + piece.length }

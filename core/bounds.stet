@@ -3,11 +3,15 @@
 part proofs/tree
 
 import ./fixed { Area }
-import ./sizes { square_grows }
+import ./sizes { is_near, square_grows }
 import ./vector { Vector }
 
 // The sides are in coarse steps, so that each is one machine word.
 pub type Rectangle { left: Int, bottom: Int, right: Int, top: Int }
+  claim is_side(@left) and is_side(@bottom) and is_side(@right) and is_side(@top)
+
+// A side is near enough to the grid that no gap overflows.
+spec fn is_side(side: Int) -> Bool { is_near(side, 0, 250_200_001 << 34) }
 
 spec fn Rectangle.encloses(self, other: Rectangle) -> Bool {
   @left <= other.left and @bottom <= other.bottom and @right >= other.right and @top >= other.top
@@ -42,6 +46,8 @@ pub proof fn gap_is_never_overstated(a: Rectangle, b: Rectangle, in_a: Vector, i
 }
 
 pub fn Rectangle.around(a: Vector, b: Vector) -> Rectangle {
+  proved require a.is_near_grid() and b.is_near_grid()
+  claim never panics
   claim result.holds(a) and result.holds(b)
 
   Rectangle {
@@ -62,10 +68,13 @@ fn Rectangle.union(self, other: Rectangle) -> Rectangle {
 }
 
 fn Rectangle.squared_gap(self, other: Rectangle) -> Area {
+  claim never panics
   claim i128(result) == @exact_gap(other)
 
   across = max(max(@left - other.right, other.left - @right), 0)
   up = max(max(@bottom - other.top, other.bottom - @top), 0)
+  proof square_grows(across, 500_400_002 << 34)
+  proof square_grows(up, 500_400_002 << 34)
   Area(i128(across) * across + i128(up) * up)
 }
 
@@ -92,6 +101,7 @@ fn is_nearer(a: Node, b: Node) -> Bool { a.squared_gap < b.squared_gap }
 
 pub fn Tree.new(take leaves: List<Rectangle>) -> Tree {
   require not leaves.is_empty()
+  claim never panics
   claim result.leaves() == leaves
 
   var levels = List<List<Rectangle>>(), level = leaves
@@ -113,6 +123,7 @@ pub fn Tree.new(take leaves: List<Rectangle>) -> Tree {
 }
 
 fn parents_of(children: [Rectangle]) -> List<Rectangle> {
+  claim never panics
   claim are_parents(result, children)
 
   List.filled_by((children.size + 1) / 2, index => {
@@ -143,6 +154,7 @@ pub spec fn Walk.owes(self, leaf: Int) -> Bool {
 
 pub fn Tree.walk(self, target: Rectangle, first: Size, end: Size) -> Walk {
   proved require first < end <= @leaves().size
+  claim never panics
   claim result.tree == self and result.target == target
   claim result.first == first and result.end == end
   claim every leaf: Int { result.owes(leaf) == (first <= leaf < end) }
@@ -157,6 +169,7 @@ pub fn Tree.walk(self, target: Rectangle, first: Size, end: Size) -> Walk {
 // The next leaf, if its squared gap from the target is under the limit. After none, the walk is
 // over.
 pub fn Walk.next_within(edit self, limit: Area) -> Size? {
+  claim never panics
   claim @tree == old @tree and @target == old @target and @first == old @first and @end == old @end
 
   // A leaf is only left out if it's no nearer than the limit.
@@ -216,6 +229,7 @@ fn Tree.add_children(self, parent: Node, target: Rectangle, edit waiting: Heap<N
   proved require @has_node(parent, target) and parent.level > 0
   proved require is_heap(waiting.items(), is_nearer)
   proved require every node in waiting.items() { @has_node(node, target) }
+  claim never panics
   claim is_heap(waiting.items(), is_nearer)
   claim every node in waiting.items() { @has_node(node, target) }
   claim every leaf in 0..@leaves().size {

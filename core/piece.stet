@@ -2,6 +2,7 @@
 
 import ./fixed { Fixed }
 import ./series { Sweep }
+import ./sizes { factor_is_within, product_is_within }
 import ./units { Metres, from_metres, reciprocal }
 
 // On a tighter curve, the smallest step along the road would turn it by more than a microradian.
@@ -62,7 +63,7 @@ pub fn is_too_tight(piece: Piece) -> Bool {
 // Walks along a piece, and halves its stride whenever the next part would converge slowly. That
 // can't go on forever, since a part that's a nanometre long turns by a microradian at most.
 pub type Parts { pub readonly piece: Piece, pub readonly done: Metres, stride: Metres }
-  claim 0 <= @done <= @piece.length and @stride > 0
+  claim 0 <= @done <= @piece.length and @stride > 0 and fits_format(@piece)
 
 pub fn split(piece: Piece) -> Parts {
   require piece.length > 0, not is_too_tight(piece)
@@ -72,6 +73,8 @@ pub fn split(piece: Piece) -> Parts {
 
 pub Parts is Iterator {
   fn next(edit self) -> Part? {
+    claim never panics
+
     // The parts add up to the piece.
     claim @piece == old @piece
     claim if result is some(found) {
@@ -95,27 +98,57 @@ pub Parts is Iterator {
 
 // Returns none if one series can't cover this much.
 fn part_at(piece: Piece, from: Metres, length: Metres) -> Part? {
-  proved require length > 0
+  proved require fits_format(piece) and 0 <= from < from + length <= piece.length
+  claim never panics
   claim if result is some(found) { found.length == length and found.fits_series() }
 
   if length > max_part_length { return none }
 
   sweep = Sweep {
-    start_rate: curvature_at(piece, from).times(from_metres(length)),
-    end_rate: curvature_at(piece, from + length).times(from_metres(length)),
+    start_rate: rate_over(length, curvature_at(piece, from)),
+    end_rate: rate_over(length, curvature_at(piece, from + length)),
   }
 
   if sweep.converges_quickly() { Part { length, sweep } } else { none }
 }
 
+fn rate_over(length: Metres, per_metre: Fixed) -> Fixed {
+  proved require 0 < length <= max_part_length and per_metre.is_within(3_001)
+  claim never panics
+  claim result.is_within(3_001 * 4_096)
+
+  metres = from_metres(length)
+  proof product_is_within(per_metre.steps(), metres.steps(), 3_001 << 96, 4_096 << 96)
+  per_metre.times(metres)
+}
+
 fn curvature_at(piece: Piece, distance: Metres) -> Fixed {
+  proved require fits_format(piece) and 0 <= distance <= piece.length and piece.length > 0
+  claim never panics
+  claim result.is_within(3_001)
+
   change = i128(curvature(piece.end) - curvature(piece.start))
-  so_far = change.mul_div(distance.units, piece.length.units, :half_even)
-    else panic("the distance is within the piece")
-  curvature(piece.start) + Fixed(so_far)
+  curvature(piece.start) + Fixed(share_of_change(change, distance.units, piece.length.units))
+}
+
+fn share_of_change(change: i128, distance: Int, length: Int) -> i128 {
+  proved require Fixed(change).is_within(2_000) and 0 <= distance <= length and length > 0
+  claim never panics
+  claim Fixed(result).is_within(2_001)
+
+  proof product_is_within(change, distance, 2_000 << 96, length)
+  share = change.mul_div(distance, length, :half_even)
+  prove share is not none by { cases change < 0 }
+  so_far = share else panic("the distance is within the piece")
+  proof factor_is_within(length, so_far, 2_001 << 96)
+  so_far
 }
 
 fn curvature(bend: Bend) -> Fixed {
+  proved require bend_fits(bend, 0)
+  claim never panics
+  claim result.is_within(1_000)
+
   match bend {
     :straight => 0
     :left(radius) => reciprocal(radius)

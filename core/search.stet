@@ -8,7 +8,10 @@
 import ./bounds { Rectangle, Tree }
 import ./fixed { Area, Fixed, Fraction, area, ratio, whole }
 import ./segment { Segment }
+import ./series { max_velocity }
+import ./sizes { product_is_within }
 import ./target { Target }
+import ./vector { dot_is_within, length_limits_coordinates }
 
 // From the middle of a segment, Newton's method seldom needs more probes than this if it works.
 const max_probes = 6
@@ -38,15 +41,43 @@ data Probe {
   free_run: Fixed,
 }
 
+spec fn Stretch.has(self, at: Int) -> Bool { 0 <= @from <= at <= @to }
+
+// Whether it's no longer than a segment that has been halved this many times.
+spec fn Stretch.is_halved(self, times: Int) -> Bool {
+  0 <= times <= 62 and @has(@from) and @to - @from <= 1 << (62 - times)
+}
+
+// In square metres, the most that the squared distance can be, and the most for a probe's other
+// areas.
+const max_square = 502_000_000_000_000_000
+const max_change = 12_000_000_000_000_000
+
+spec fn Probe.is_in_range(self) -> Bool {
+  @squared_distance >= 0
+    and @squared_distance.is_within(max_square)
+    and @slope.is_within(max_change)
+    and @convexity.is_within(max_change)
+    and @sideways.is_within(max_change)
+    and @bending.is_within(max_change)
+}
+
+pub spec fn Closest.is_in_range(self) -> Bool { @at >= 0 and @squared_distance >= 0 }
+
 // Searches the segments in first..end. The tree has a leaf for each segment.
 pub fn closest(segments: [Segment], tree: Tree, first: Size, end: Size, target: Target) -> Closest {
   require first < end <= segments.size
   proved require tree.leaves().size == segments.size
+  claim never panics
+  claim first <= result.segment < end and result.is_in_range()
 
   gap = target.gap_to(segments[first].start.position)
   var best = Closest { segment: first, at: 0, squared_distance: gap.dot(gap) }
   var walk = tree.walk(Rectangle.around(target.from, target.to), first, end)
   while walk.next_within(best.square_to_beat()) is some(index) {
+    invariant first <= best.segment < end and best.is_in_range()
+    invariant walk.first == first and walk.end == end
+
     best.improve_on(index, segments[index], target)
   }
 
@@ -58,8 +89,15 @@ pub fn closest(segments: [Segment], tree: Tree, first: Size, end: Size, target: 
 fn Closest.square_to_beat(self) -> Area { @squared_distance - (@squared_distance >> 68) - 16 }
 
 fn Closest.improve_on(edit self, index: Size, segment: Segment, target: Target) {
+  proved require @is_in_range()
+  claim never panics
+  claim @is_in_range() and (@segment == old @segment or @segment == index)
+
   var waiting = [Stretch {}; max_waiting], count = 1
   while count > 0 {
+    invariant @is_in_range() and (@segment == old @segment or @segment == index)
+    invariant 0 <= count < max_waiting and every i in 0..count { waiting[i].is_halved(i) }
+
     count -= 1
     stretch = waiting[count]
     if @settle(index, segment, stretch, target) or stretch.to - stretch.from <= 1 { continue }
@@ -78,8 +116,15 @@ fn Closest.settle(
   stretch: Stretch,
   target: Target,
 ) -> Bool {
+  proved require @is_in_range() and stretch.has(stretch.from)
+  claim never panics
+  claim @is_in_range() and (@segment == old @segment or @segment == index)
+
   var at = stretch.middle()
   for _ in 0..max_probes {
+    invariant @is_in_range() and (@segment == old @segment or @segment == index)
+    invariant stretch.has(at)
+
     probe = Probe.new(segment, at, target)
     if probe.squared_distance < @squared_distance {
       self = Closest { segment: index, at, squared_distance: probe.squared_distance }
@@ -96,8 +141,19 @@ fn Closest.settle(
 }
 
 fn Probe.new(segment: Segment, at: Fraction, target: Target) -> Probe {
+  claim never panics
+  claim result.at == at and result.is_in_range()
+
   motion = segment.motion_at(at)
   (gap, velocity) = (target.gap_to(motion.0), target.aligned(motion.1))
+  proof {
+    dot_is_within(motion.1, motion.1, max_velocity, max_velocity)
+    length_limits_coordinates(velocity, 7_300_000)
+    dot_is_within(gap, velocity, 708_000_000, 7_300_000)
+    dot_is_within(gap, velocity.left(), 708_000_000, 7_300_000)
+    dot_is_within(velocity, velocity, 7_300_000, 7_300_000)
+  }
+
   sideways = gap.dot(velocity.left())
   bending = sideways.times(segment.sweep.rate_at(at))
   free_run = if target.is_pole() { segment.length } else { gap.x.abs() }
@@ -117,6 +173,9 @@ fn Probe.new(segment: Segment, at: Fraction, target: Target) -> Probe {
 
 // No place on the stretch has a smaller squared distance than this.
 fn Probe.lower_bound(self, segment: Segment, stretch: Stretch) -> Area {
+  proved require @is_in_range() and stretch.has(@at)
+  claim never panics
+
   reach = max(@at - stretch.from, stretch.to - @at)
   rate = segment.sweep.fastest_rate()
   rate_change = segment.sweep.rate_change().abs()
@@ -127,6 +186,7 @@ fn Probe.lower_bound(self, segment: Segment, stretch: Stretch) -> Area {
 
   // Flattens the parabola by the most that the third derivative could take from it.
   steepest = @slope.abs() + convexity.abs().scaled(reach)
+  proof product_is_within(rate.steps(), (rate + rate_change).steps(), 1 << 95, 1 << 96)
   third = @sideways.abs().times(rate_change) + steepest.times(rate.times(rate + rate_change))
   flattened = convexity - third.scaled(reach) / 2
 
@@ -138,6 +198,10 @@ fn Stretch.middle(self) -> Fraction { @from + (@to - @from) / 2 }
 
 // The offset t from `at` that makes 2 * slope * t + convexity * t^2 least, within the stretch.
 fn Stretch.step_to_lowest(self, at: Fraction, slope: Area, convexity: Area) -> Fraction {
+  proved require @has(at) and slope.is_within(max_change) and convexity.is_within(3 * max_change)
+  claim never panics
+  claim @has(at + result)
+
   (back, ahead) = (@from - at, @to - at)
   if convexity <= 0 {
     return if slope * 2 + convexity.scaled(back + ahead) < 0 { ahead } else { back }

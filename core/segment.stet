@@ -2,12 +2,12 @@
 
 import ./fixed { Fixed, Fraction, area, ratio, whole }
 import ./piece { Part }
-import ./series { Series, Sweep, direction_of }
+import ./series { Series, Sweep, direction_of, max_velocity }
 import ./units {
-  Metres, Point, Radians, from_metres, from_radians, is_wrapped, nanometre, to_metres, to_radians,
-  wrap_angle,
+  Metres, Point, Radians, from_metres, from_radians, is_length_of, is_wrapped, nanometre, to_metres,
+  to_radians, wrap_angle,
 }
-import ./vector { Vector }
+import ./vector { Vector, dot_is_within }
 
 const half_nanometre = from_metres(nanometre) / 2
 
@@ -33,9 +33,11 @@ pub spec fn Joint.is_sound(self) -> Bool {
 }
 
 pub fn Joint.first(pose: Pose) -> Joint {
+  proved require pose.point.is_on_grid()
+  claim never panics
   claim result.station == 0 and result.is_sound()
   claim result.pose() == pose.wrapped()
-  claim if pose.point.is_on_grid() { result.position.is_on_grid() }
+  claim result.position.is_on_grid()
 
   heading = wrap_angle(from_radians(pose.heading))
   position = Vector.from_point(pose.point)
@@ -43,6 +45,9 @@ pub fn Joint.first(pose: Pose) -> Joint {
 }
 
 pub fn Joint.pose(self) -> Pose {
+  proved require is_wrapped(@heading)
+  claim never panics
+
   Pose { point: @position.to_point(), heading: to_radians(@heading) }
 }
 
@@ -55,7 +60,7 @@ pub type Segment {
   series: Series,
 }
   claim @series.adds_up_between(@start.position, @end.position)
-  claim @start.station < @end.station
+  claim @start.station < @end.station and is_length_of(@length, @end.station - @start.station)
   claim @start.is_sound() and @end.is_sound()
   claim @start.position.is_on_grid() and @end.position.is_within(250_170_000)
   claim @length >= 0 and @length.is_within(4_096) and @sweep.is_gentle()
@@ -63,6 +68,8 @@ pub type Segment {
 
 pub fn Segment.new(piece: Size, start: Joint, shape: Part) -> Segment {
   proved require shape.fits_series() and start.is_sound() and start.position.is_on_grid()
+  proved require (start.station + shape.length).units <= Int.max_value()
+  claim never panics
   claim result.piece == piece and result.start == start
   claim result.end.station == start.station + shape.length
 
@@ -79,6 +86,8 @@ pub fn Segment.new(piece: Size, start: Joint, shape: Part) -> Segment {
 }
 
 pub fn Segment.fraction_at(self, station: Metres) -> Fraction {
+  proved require @start.station <= station <= @end.station
+  claim never panics
   claim if station == @start.station { result == 0 }
   claim if station == @end.station { result == whole }
 
@@ -86,23 +95,35 @@ pub fn Segment.fraction_at(self, station: Metres) -> Fraction {
 }
 
 pub fn Segment.station_at(self, at: Fraction) -> Metres {
+  proved require at >= 0
+  claim never panics
+  claim @start.station <= result <= @end.station
+
   @start.station + to_metres(@length.scaled(at))
 }
 
 // The position, and the direction times the segment's length.
 pub fn Segment.motion_at(self, at: Fraction) -> (Vector, Vector) {
+  claim never panics
+  claim result.0.is_near_grid() and result.1.is_within(max_velocity)
+
   (offset, velocity) = @series.motion_at(at)
   (@start.position.plus(offset), velocity)
 }
 
 pub fn Segment.side_of(self, at: Fraction, other: Vector) -> Side {
+  proved require other.is_within(1_700_000_000)
+  claim never panics
+
   (position, velocity) = @motion_at(at)
+  proof dot_is_within(other.minus(position), velocity.left(), 2_000_000_000, max_velocity)
   leftward = other.minus(position).dot(velocity.left())
   if leftward.abs() < area(half_nanometre, @length) { return :in_line }
   if leftward > 0 { :left } else { :right }
 }
 
 pub fn Segment.pose_at(self, at: Fraction) -> Pose {
+  claim never panics
   claim if at == 0 { result == @start.pose() }
   claim if at == whole { result == @end.pose() }
 
@@ -111,6 +132,7 @@ pub fn Segment.pose_at(self, at: Fraction) -> Pose {
 
 // The lowest and highest corners of a rectangle that holds the whole curve.
 pub fn Segment.corners(self) -> (Vector, Vector) {
+  claim never panics
   claim result.0.is_near_grid() and result.1.is_near_grid()
   claim result.0.x <= @end.position.x <= result.1.x and result.0.y <= @end.position.y <= result.1.y
 
@@ -124,6 +146,7 @@ pub fn Segment.corners(self) -> (Vector, Vector) {
 }
 
 pub fn Segment.is_on_grid(self) -> Bool {
+  claim never panics
   claim if result { @end.position.is_on_grid() }
 
   (low, high) = @corners()
@@ -131,6 +154,9 @@ pub fn Segment.is_on_grid(self) -> Bool {
 }
 
 pub fn Segment.position_at(self, at: Fraction) -> Vector {
+  claim never panics
+  claim result.is_near_grid()
+
   // The curve meets its joints to the last bit.
   claim if at == 0 { result == @start.position }
   claim if at == whole { result == @end.position }

@@ -37,10 +37,23 @@ pub data Sweep { start_rate: Fixed, end_rate: Fixed }
 
 pub fn Sweep.rate_change(self) -> Fixed { @end_rate - @start_rate }
 pub fn Sweep.fastest_rate(self) -> Fixed { max(@start_rate.abs(), @end_rate.abs()) }
-pub fn Sweep.rate_at(self, at: Fraction) -> Fixed { @start_rate + @rate_change().scaled(at) }
+
+pub fn Sweep.rate_at(self, at: Fraction) -> Fixed {
+  proved require @is_gentle()
+  claim never panics
+  claim result.is_within(1)
+
+  @start_rate + @rate_change().scaled(at)
+}
 
 // The angle turned since the start.
-pub fn Sweep.turn_at(self, at: Fraction) -> Fixed { (@start_rate + @rate_at(at)).scaled(at) / 2 }
+pub fn Sweep.turn_at(self, at: Fraction) -> Fixed {
+  proved require @is_gentle()
+  claim never panics
+  claim result.is_within(1)
+
+  (@start_rate + @rate_at(at)).scaled(at) / 2
+}
 
 // What converges_quickly tests, for claims.
 pub spec fn Sweep.is_gentle(self) -> Bool {
@@ -77,6 +90,7 @@ spec fn adds_up(terms: [Vector], from: Vector, to: Vector) -> Bool {
 pub fn Series.new(direction: Vector, sweep: Sweep, length: Fixed) -> Series {
   require sweep.converges_quickly()
   proved require direction.is_unit_after(1 << 64) and 0 <= length and length.is_within(4_096)
+  claim never panics
 
   // Following a curve turns the direction, and hardly stretches it.
   claim is_as_long(result.end_direction, direction)
@@ -109,6 +123,7 @@ pub fn Series.new(direction: Vector, sweep: Sweep, length: Fixed) -> Series {
 inline fn term_of(n: Int, coefficient: Vector, length: Fixed) -> Vector {
   proved require 0 <= n < max_terms and is_under(coefficient, first_ceiling)
   proved require 0 <= length and length.is_within(4_096)
+  claim never panics
   claim result.is_within(max_term)
 
   proof reciprocal_is_close(n)
@@ -121,8 +136,16 @@ inline fn term_of(n: Int, coefficient: Vector, length: Fixed) -> Vector {
 inline fn next_coefficient(n: Int, previous: Vector, coefficient: Vector, sweep: Sweep) -> Vector {
   proved require 0 <= n < max_terms and sweep.is_gentle()
   proved require is_under(previous, ceiling(n - 1)) and is_under(coefficient, ceiling(n))
+  claim never panics
   claim is_under(result, ceiling(n + 1))
   claim follows(n + 1, previous, coefficient, result, sweep, 100)
+
+  proof {
+    ceilings_fall(n)
+    reciprocal_is_close(n)
+    pull_is_small(previous.x.steps(), coefficient.x.steps(), sweep)
+    pull_is_small(previous.y.steps(), coefficient.y.steps(), sweep)
+  }
 
   pull = coefficient.times(sweep.start_rate).plus(previous.times(sweep.rate_change()))
   next = pull.left().times(reciprocals[n])
@@ -150,6 +173,7 @@ inline fn next_coefficient(n: Int, previous: Vector, coefficient: Vector, sweep:
 }
 
 pub fn Series.offset_at(self, at: Fraction) -> Vector {
+  claim never panics
   claim if at == 0 { result == Vector {} }
   claim if at == whole { @adds_up_between(Vector {}, result) }
   claim result.is_within(max_offset)
@@ -169,6 +193,7 @@ pub fn Series.offset_at(self, at: Fraction) -> Vector {
 
 // The offset, and its derivative with respect to u.
 pub fn Series.motion_at(self, at: Fraction) -> (Vector, Vector) {
+  claim never panics
   claim result.0.is_within(max_offset) and result.1.is_within(max_velocity)
 
   var offset = Vector {}, velocity = Vector {}
@@ -186,6 +211,7 @@ pub fn Series.motion_at(self, at: Fraction) -> (Vector, Vector) {
 // The cosine and sine of a heading, found by following eight arcs that each turn an eighth of it.
 pub fn direction_of(heading: Fixed) -> Vector {
   require heading.abs() <= max_rate * 8
+  claim never panics
   claim result.is_unit_after(8)
 
   eighth = Sweep { start_rate: heading / 8, end_rate: heading / 8 }

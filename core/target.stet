@@ -1,8 +1,9 @@
 // An obstacle, in the form that a search measures distances to.
 
 import ./fixed { Fixed, one }
+import ./sizes { square_grows }
 import ./units { Point }
-import ./vector { Vector }
+import ./vector { Vector, dot_is_within, length_limits_coordinates, turning_keeps_length }
 
 // A wall is the straight line between two points. Neither kind has any thickness.
 pub type Obstacle = pole(Point) | wall(Point, Point)
@@ -27,8 +28,12 @@ pub spec fn Obstacle.stray_end(self) -> Point? {
 
 // A pole is a wall of no length. `axis` is the unit vector along the wall, or along x for a pole.
 pub type Target { pub readonly from: Vector, pub readonly to: Vector, axis: Vector, length: Fixed }
+  claim @from.is_on_grid() and @to.is_on_grid() and @axis.is_short() and @length >= 0
 
 pub fn Target.new(obstacle: Obstacle) -> Target {
+  proved require obstacle.is_on_grid()
+  claim never panics
+
   ends = obstacle.ends()
   (from, to) = (Vector.from_point(ends.0), Vector.from_point(ends.1))
   if from == to {
@@ -43,9 +48,14 @@ pub fn Target.is_pole(self) -> Bool { @length == 0 }
 
 // A vector in the target's own axes, where x is along the wall and y is across it.
 pub fn Target.aligned(self, vector: Vector) -> Vector {
+  proved require vector.is_within(501_000_000)
+  claim never panics
+  claim result.is_hardly_longer_than(vector)
+
   if @is_pole() {
     vector
   } else {
+    proof turning_keeps_length(vector, @axis)
     Vector { x: vector.along(@axis), y: vector.along(@axis.left()) }
   }
 }
@@ -53,11 +63,29 @@ pub fn Target.aligned(self, vector: Vector) -> Vector {
 // The way from the target's nearest point to a position, in the target's own axes. Its x is zero
 // alongside a wall, and otherwise says how far the position is past the wall's end.
 pub fn Target.gap_to(self, position: Vector) -> Vector {
-  Vector { x, y } = @aligned(position.minus(@from))
-  Vector { x: if x < 0 { x } else { max(x - @length, 0) }, y }
+  proved require position.is_near_grid()
+  claim never panics
+  claim result.is_no_longer_than(708_000_000)
+
+  offset = position.minus(@from)
+  Vector { x, y } = @aligned(offset)
+  gap = Vector { x: if x < 0 { x } else { max(x - @length, 0) }, y }
+  proof {
+    dot_is_within(offset, offset, 500_200_001, 500_200_001)
+    square_grows(max(gap.x.steps(), -gap.x.steps()), x.steps())
+    length_limits_coordinates(gap, 708_000_000)
+  }
+
+  gap
 }
 
 pub fn Target.nearest_to(self, position: Vector) -> Vector {
+  proved require position.is_near_grid()
+  claim never panics
+  claim result.is_within(1_700_000_000)
+
+  proof turning_keeps_length(position.minus(@from), @axis)
   run = position.minus(@from).along(@axis)
+  proof dot_is_within(@axis, Vector { x: run, y: run }, 2, 709_000_000)
   if run <= 0 { @from } else if run >= @length { @to } else { @from.plus(@axis.times(run)) }
 }

@@ -22,32 +22,48 @@ pub fn Point.is_on_grid(self) -> Bool {
   -max_coordinate <= @x <= max_coordinate and -max_coordinate <= @y <= max_coordinate
 }
 
+// Whether they're less than a Fixed's last bit apart.
+pub spec fn is_length_of(value: Fixed, length: Metres) -> Bool {
+  -steps_per_metre < value.steps() * steps_per_metre - length.units * one.steps() < steps_per_metre
+}
+
 pub fn from_metres(length: Metres) -> Fixed {
+  proved require -2_000_000_000 <= length <= 2_000_000_000
+  claim never panics
   claim to_metres(result) == length
-  claim (result.steps() * steps_per_metre - length.units * one.steps()).abs() < steps_per_metre
+  claim is_length_of(result, length)
 
   steps = length.units
   one * (steps / steps_per_metre) + one * (steps % steps_per_metre) / steps_per_metre
 }
 
 pub fn from_radians(angle: Radians) -> Fixed {
+  claim result.is_within(10_000)
+  claim never panics
   claim (i128(result) * steps_per_radian - angle.units * i128(one)).abs() <= steps_per_radian
 
-  Fixed(
-    i128(one).mul_div(angle.units, steps_per_radian, :half_even)
-      else panic("any angle is under 2^14")
-  )
+  steps = i128(one).mul_div(angle.units, steps_per_radian, :half_even)
+  prove steps is not none by { cases angle < 0 }
+  Fixed(steps else panic("any angle is under 2^14"))
 }
 
 // One over a length, which is the curvature of a circle with that radius.
 pub fn reciprocal(radius: Metres) -> Fixed {
   require radius > 0
+  claim if radius >= 0.001 { result.is_within(1_000) }
 
   one * steps_per_metre / radius.units
 }
 
 pub fn to_metres(length: Fixed) -> Metres { Metres.units(nearest_step(length, steps_per_metre)) }
-pub fn to_radians(angle: Fixed) -> Radians { Radians.units(nearest_step(angle, steps_per_radian)) }
+
+pub fn to_radians(angle: Fixed) -> Radians {
+  proved require is_wrapped(angle)
+  claim never panics
+  claim -3.141592653589793 <= result <= 3.141592653589793
+
+  Radians.units(nearest_step(angle, steps_per_radian))
+}
 
 // The same direction, as an angle from -pi to pi.
 pub fn wrap_angle(angle: Fixed) -> Fixed {

@@ -2,8 +2,8 @@
 
 part proofs/unit
 
-import ./fixed { Area, Fixed, Fraction, area, one }
-import ./sizes { is_near, product_is_within }
+import ./fixed { Area, Fixed, Fraction, area, can_multiply, one }
+import ./sizes { is_near, product_is_within, root_is_within }
 import ./units { Point, from_metres, to_metres }
 
 pub data Vector { x: Fixed = 0, y: Fixed = 0 }
@@ -33,6 +33,15 @@ pub spec fn Vector.is_unit_after(self, series_count: Int) -> Bool {
   -series_count * (1 << 126) <= @exact_dot(self) - (1 << 192) <= series_count * (1 << 126)
 }
 
+pub spec fn Vector.is_no_longer_than(self, limit: Int) -> Bool {
+  @is_within(limit) and @exact_dot(self) <= limit * limit * (1 << 192)
+}
+
+// Whether its squared length is at most a square metre more.
+pub spec fn Vector.is_hardly_longer_than(self, other: Vector) -> Bool {
+  @exact_dot(self) <= other.exact_dot(other) + (1 << 192)
+}
+
 // Whether its length is at most 1, give or take rounding.
 pub spec fn Vector.is_short(self) -> Bool {
   @is_within(2) and @exact_dot(self) <= (1 << 192) + (1 << 102)
@@ -48,6 +57,9 @@ spec fn has_sign_of(a: Fixed, b: Fixed) -> Bool {
 }
 
 pub fn Vector.from_point(point: Point) -> Vector {
+  proved require point.is_on_grid()
+  claim result.is_on_grid() and result.to_point() == point
+
   Vector { x: from_metres(point.x), y: from_metres(point.y) }
 }
 
@@ -55,10 +67,30 @@ pub fn Vector.to_point(self) -> Point { Point { x: to_metres(@x), y: to_metres(@
 
 pub fn Vector.plus(self, other: Vector) -> Vector { Vector { x: @x + other.x, y: @y + other.y } }
 pub fn Vector.minus(self, other: Vector) -> Vector { Vector { x: @x - other.x, y: @y - other.y } }
-pub fn Vector.dot(self, other: Vector) -> Area { area(@x, other.x) + area(@y, other.y) }
-pub fn Vector.times(self, by: Fixed) -> Vector { Vector { x: @x.times(by), y: @y.times(by) } }
+
+pub fn Vector.dot(self, other: Vector) -> Area {
+  proved require can_multiply(@x.steps(), other.x.steps(), 124)
+  proved require can_multiply(@y.steps(), other.y.steps(), 124)
+  proved require is_near(@exact_dot(other), 0, 15 << 247)
+  claim never panics
+  claim 0 <= @exact_dot(other) - i128(result) * (1 << 124) < 2 << 124
+
+  area(@x, other.x) + area(@y, other.y)
+}
+
+pub fn Vector.times(self, by: Fixed) -> Vector {
+  proved require @is_within(2) and by.is_within(1_000_000_000)
+  claim never panics
+  claim is_scaled(result.x, @x, by.steps()) and is_scaled(result.y, @y, by.steps())
+
+  proof dot_is_within(self, Vector { x: by, y: by }, 2, 1_000_000_000)
+  Vector { x: @x.times(by), y: @y.times(by) }
+}
 
 pub inline fn Vector.scaled(self, by: Fraction) -> Vector {
+  proved require @is_within(1_000_000_000)
+  claim never panics
+
   Vector { x: @x.scaled(by), y: @y.scaled(by) }
 }
 
@@ -66,10 +98,19 @@ pub inline fn Vector.scaled(self, by: Fraction) -> Vector {
 pub fn Vector.left(self) -> Vector { Vector { x: -@y, y: @x } }
 
 // How far this reaches in the direction of a unit vector.
-pub fn Vector.along(self, axis: Vector) -> Fixed { @x.times(axis.x) + @y.times(axis.y) }
+pub fn Vector.along(self, axis: Vector) -> Fixed {
+  proved require @is_within(501_000_000) and axis.is_within(2)
+  claim never panics
+  claim 0 <= @exact_dot(axis) - result.steps() * (1 << 96) < 2 << 96
+
+  proof dot_is_within(self, axis, 501_000_000, 2)
+  @x.times(axis.x) + @y.times(axis.y)
+}
 
 pub fn Vector.unit(self) -> Vector {
   require self != Vector {}
+  proved require @is_within(501_000_000)
+  claim never panics
   claim result.is_short() and result.shares_quadrant(self)
 
   // This has a length from 1 to the root of 2. From there, eight of Newton's steps make it 1.
@@ -87,6 +128,7 @@ pub fn Vector.unit(self) -> Vector {
 
 fn Vector.nearer_unit(self) -> Vector {
   proved require @is_within(1) or @is_short()
+  claim never panics
   claim result.is_short()
   claim every other: Vector {
     if @shares_quadrant(other) { result.shares_quadrant(other) }

@@ -15,7 +15,9 @@ spec fn leads_to(segments: [Segment], joint: Joint) -> Bool {
 }
 
 spec fn Span.runs_between(self, start: Joint, end: Joint) -> Bool {
-  @start_station == start.station
+  start.is_sound()
+    and end.is_sound()
+    and @start_station == start.station
     and @start == start.pose()
     and @end_station == end.station
     and @end == end.pose()
@@ -106,4 +108,18 @@ proof fn only_neighbours_meet(segments: [Segment], i: Int, j: Int, station: Metr
   if j + 1 < i {
     prove segments[j + 1].end.station <= segments[i].start.station
   }
+}
+
+proof fn firsts_rise(road: Road) {
+  claim every j in 0..road.firsts.size {
+    every i in 0..j { road.firsts[i] < road.firsts[j] }
+  }
+}
+
+proof fn stations_are_on_road(road: Road) {
+  claim every segment in road.segments { segment.end.station <= road.length }
+  claim every span in road.spans { 0 <= span.start_station < span.end_station <= road.length }
+
+  stations_rise(road.segments)
+  prove road.segments[road.segments.size - 1].end.station == road.length
 }

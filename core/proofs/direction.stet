@@ -93,6 +93,14 @@ proof fn unit_is_under_ceiling(direction: Vector) {
   claim is_under(direction, first_ceiling) and not is_under(direction, 4)
 }
 
+proof fn pull_is_small(first: Int, second: Int, sweep: Sweep) {
+  require is_near(first, 0, first_ceiling), is_near(second, 0, first_ceiling), sweep.is_gentle()
+  claim is_near(second * sweep.start_rate.steps() + first * sweep.exact_change(), 0, scale * scale)
+
+  product_is_within(second, sweep.start_rate.steps(), first_ceiling, 1 << 95)
+  product_is_within(first, sweep.exact_change(), first_ceiling, 1 << 93)
+}
+
 // One coordinate of next_coefficient.
 proof fn coordinate_follows(n: Int, first: Int, second: Int, sweep: Sweep, pull: Int, third: Int) {
   spec exact = sweep.start_rate.steps() * second + sweep.exact_change() * first

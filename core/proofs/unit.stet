@@ -1,4 +1,4 @@
-// Why a step of Newton's method never leaves a vector longer than 1.
+// Why a step of Newton's method never leaves a vector longer than 1, and other limits on vectors.
 
 part of vector
 
@@ -48,4 +48,51 @@ proof fn rounding_keeps_it_short(before: Vector, factor: Int, after: Vector) {
   rounding_adds_little(before.x, factor, after.x)
   rounding_adds_little(before.y, factor, after.y)
   prove after.exact_dot(after) <= (1 << 192) + (1 << 102)
+}
+
+// Measuring a vector along and across an axis doesn't stretch it.
+pub proof fn turning_keeps_length(vector: Vector, axis: Vector) {
+  spec turned = Vector { x: vector.along(axis), y: vector.along(axis.left()) }
+
+  require vector.is_within(501_000_000), axis.is_short()
+
+  claim turned.is_hardly_longer_than(vector) and turned.is_within(709_000_000)
+
+  (along, across) = (vector.exact_dot(axis), vector.exact_dot(axis.left()))
+  square = vector.exact_dot(vector)
+  dot_is_within(vector, vector, 501_000_000, 501_000_000)
+  dot_is_within(vector, axis, 501_000_000, 2)
+  dot_is_within(vector, axis.left(), 501_000_000, 2)
+  prove along * along + across * across == square * axis.exact_dot(axis)
+  mul_monotonic(axis.exact_dot(axis), (1 << 192) + (1 << 102), square)
+  squares_are_near(turned.x.steps() * scale, along)
+  squares_are_near(turned.y.steps() * scale, across)
+  prove turned.is_hardly_longer_than(vector)
+  length_limits_coordinates(turned, 709_000_000)
+}
+
+proof fn squares_are_near(a: Int, b: Int) {
+  require is_near(a, b, 2 * scale), is_near(a, 0, 1 << 223)
+  claim is_near(a * a, b * b, 1 << 322)
+
+  product_is_within(a - b, a + b, 2 * scale, 1 << 225)
+}
+
+pub proof fn dot_is_within(a: Vector, b: Vector, most_a: Int, most_b: Int) {
+  spec most = most_a * most_b * (1 << 192)
+
+  require a.is_within(most_a), b.is_within(most_b)
+
+  claim is_near(a.x.steps() * b.x.steps(), 0, most) and is_near(a.y.steps() * b.y.steps(), 0, most)
+
+  product_is_within(a.x.steps(), b.x.steps(), most_a * scale, most_b * scale)
+  product_is_within(a.y.steps(), b.y.steps(), most_a * scale, most_b * scale)
+}
+
+pub proof fn length_limits_coordinates(vector: Vector, most: Int) {
+  require most >= 0, vector.exact_dot(vector) <= most * most * (1 << 192)
+  claim vector.is_within(most)
+
+  root_is_within(vector.x.steps(), vector.y.steps(), most * scale)
+  root_is_within(vector.y.steps(), vector.x.steps(), most * scale)
 }
