@@ -4,9 +4,10 @@
 
 pub module
 
-part proofs/layout
+part proofs/layout, proofs/ties
 
-import ./core/bounds { Rectangle, Tree }
+import ./core/bounds { Tree }
+import ./core/fixed
 import ./core/piece as plans
 import ./core/search
 import ./core/segment as laid { Joint, Segment }
@@ -112,7 +113,7 @@ pub type Road {
   claim @spans.size > 0 and @spans[0].start_station == 0
   claim @spans[@spans.size - 1].end_station == @length
   claim are_shared_out(@segments, @spans, @firsts)
-  claim @tree.leaves().size == @segments.size
+  claim search.has_outlines(@tree, @segments)
 
 // ACCURACY.md puts the drift of n segments over L metres under (n + 1) (L + 1) 2^-82 m. The bound
 // is the next whole nanometre above that, and one more for the answer itself.
@@ -172,7 +173,7 @@ pub fn Road.new(start: Pose, pieces: [Piece]) -> Road fails Refusal {
     spec firsts = firsts + [segments.size]
   }
 
-  tree = Tree.new(segments.map(bounding_rectangle))
+  tree = Tree.new(segments.map(segment => segment.outline()))
   error_bound = error_bound_of(joint.station, segments.size)
   Road { spans, length: joint.station, error_bound, segments, tree, firsts: proof_only(firsts) }
 }
@@ -211,6 +212,10 @@ pub fn Road.nearest(self, obstacle: Obstacle) -> Nearest fails QueryError {
   claim never panics
   claim succeeds == obstacle.is_on_grid()
   claim if fails { fails :off_grid(point) and point == obstacle.stray_end() }
+  claim if succeeds { @has_place(result) and @has_measured(obstacle, result) }
+  claim if succeeds {
+    @has_none_nearer(0, @segments.size, obstacle, result.distance)
+  }
 
   @nearest_among(0, @segments.size, obstacle)
 }
@@ -220,6 +225,13 @@ pub fn Road.nearest_on(self, piece: Int, obstacle: Obstacle) -> Nearest fails Qu
   claim never panics
   claim succeeds == (0 <= piece < @spans.size and obstacle.is_on_grid())
   claim if fails :off_grid(point) { point == obstacle.stray_end() }
+  claim if succeeds {
+    result.piece == piece and @has_place(result) and @has_measured(obstacle, result)
+  }
+
+  claim if succeeds {
+    @has_none_nearer(@firsts[piece], @firsts[piece + 1], obstacle, result.distance)
+  }
 
   if not (0 <= piece < @spans.size) { fail :no_such_piece(piece) }
 
@@ -247,6 +259,11 @@ pub fn Road.clearance(self, obstacle: Obstacle, margin: Metres) -> Clearance fai
     }
   }
 
+  // No part of the road is overlooked in calling an obstacle clear.
+  claim if succeeds and result.is_clear {
+    @keeps_away(0, @segments.size, obstacle, margin + @error_bound)
+  }
+
   // A margin with a stray minus sign would clear everything, even a wall across the road.
   if margin < 0 { fail :negative_margin }
 
@@ -258,6 +275,17 @@ fn Road.nearest_among(self, first: Size, end: Size, obstacle: Obstacle) -> Neare
     fails QueryError {
   proved require first < end <= @segments.size
   claim never panics
+  claim succeeds == obstacle.is_on_grid()
+  claim if fails { fails :off_grid(point) and point == obstacle.stray_end() }
+  claim if succeeds {
+    @has_place(result)
+      and @has_measured(obstacle, result)
+      and any i in first..end { @segments[i].piece == result.piece }
+  }
+
+  claim if succeeds {
+    result.distance >= 0 and @has_none_nearer(first, end, obstacle, result.distance)
+  }
 
   (from, to) = obstacle.ends()
   if not from.is_on_grid() { fail :off_grid(from) }
@@ -266,20 +294,85 @@ fn Road.nearest_among(self, first: Size, end: Size, obstacle: Obstacle) -> Neare
   target = Target.new(obstacle)
   closest = search.closest(@segments, @tree, first, end, target)
   segment = @segments[closest.segment]
+  proof lies_in_its_span(self, closest.segment)
   obstacle_point = target.nearest_to(segment.position_at(closest.at))
-  Nearest {
+  root = closest.squared_distance.root()
+  distance = units.to_metres(root)
+  prove every less: Metres {
+    if 0 < less < distance { @keeps_away(first, end, obstacle, less) }
+  } by {
+    nanometre_covers_ties(closest, root.steps() >> 62, less)
+    unfold @keeps_away(first, end, obstacle, less)
+  }
+
+  nearest = Nearest {
     piece: segment.piece,
     station: segment.station_at(closest.at),
     pose: segment.pose_at(closest.at),
     obstacle_point: obstacle_point.to_point(),
-    distance: units.to_metres(closest.squared_distance.root()),
+    distance,
     side: segment.side_of(closest.at, obstacle_point),
+  }
+
+  prove @is_measured_at(closest, obstacle, nearest)
+  proof unfold @has_measured(obstacle, nearest)
+  nearest
+}
+
+// Whether the search's bounds put every place on the segments in first..end this far from an
+// obstacle, or further.
+spec fn Road.keeps_away(self, first: Int, end: Int, obstacle: Obstacle, distance: Metres) -> Bool {
+  opaque
+  obstacle.is_on_grid() and 0 <= first and end <= @segments.size and every i in first..end {
+    search.is_ruled_out(@segments[i], Target.new(obstacle), square_of(distance))
   }
 }
 
-fn bounding_rectangle(segment: Segment) -> Rectangle {
-  (low, high) = segment.corners()
-  Rectangle.around(low, high)
+// The same, for every distance that's even a nanometre less than this one.
+spec fn Road.has_none_nearer(
+  self,
+  first: Int,
+  end: Int,
+  obstacle: Obstacle,
+  distance: Metres,
+) -> Bool {
+  every less: Metres {
+    if 0 < less < distance { @keeps_away(first, end, obstacle, less) }
+  }
+}
+
+// In an Area's steps, rounded up.
+spec fn square_of(distance: Metres) -> Int {
+  opaque
+  distance.units * distance.units * (1 << 68) / 1_000_000_000_000_000_000 + 1
+}
+
+// Whether its station is on the piece that it names.
+spec fn Road.has_place(self, nearest: Nearest) -> Bool {
+  @spans.get(nearest.piece) is some(span)
+    and span.start_station <= nearest.station <= span.end_station
+}
+
+// Whether its piece, station, pose and distance are all those of one place on the road.
+spec fn Road.has_measured(self, obstacle: Obstacle, nearest: Nearest) -> Bool {
+  opaque
+  any place: search.Closest { @is_measured_at(place, obstacle, nearest) }
+}
+
+spec fn Road.is_measured_at(
+  self,
+  place: search.Closest,
+  obstacle: Obstacle,
+  nearest: Nearest,
+) -> Bool {
+  obstacle.is_on_grid()
+    and place.is_in_range()
+    and @segments.get(place.segment) is some(segment)
+    and place.is_on(segment, Target.new(obstacle))
+    and nearest.piece == segment.piece
+    and nearest.station == segment.station_at(place.at)
+    and nearest.pose == segment.pose_at(place.at)
+    and nearest.distance == units.to_metres(place.squared_distance.root())
 }
 
 fn check_pieces(pieces: [Piece]) fails Refusal {

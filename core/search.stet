@@ -5,7 +5,9 @@
 // can't be missed, even around a centre of curvature, where Newton's method goes astray.
 // ACCURACY.md derives the bound.
 
-import ./bounds { Rectangle, Tree }
+part proofs/coverage
+
+import ./bounds { Tree }
 import ./fixed { Area, Fixed, Fraction, area, ratio, whole }
 import ./segment { Segment }
 import ./series { max_velocity }
@@ -64,24 +66,77 @@ spec fn Probe.is_in_range(self) -> Bool {
 
 pub spec fn Closest.is_in_range(self) -> Bool { @at >= 0 and @squared_distance >= 0 }
 
-// Searches the segments in first..end. The tree has a leaf for each segment.
+pub spec fn has_outlines(tree: Tree, segments: [Segment]) -> Bool {
+  tree.leaves().size == segments.size
+    and every i, segment in segments { tree.leaves()[i] == segment.outline() }
+}
+
+// Whether a bound puts each of a segment's 2^62 + 1 places at this squared distance or more.
+// - That the bounds themselves are never too high is only tested.
+pub spec fn is_ruled_out(segment: Segment, target: Target, limit: Int) -> Bool {
+  opaque
+  segment.outline().exact_gap(target.outline()) >= limit
+    or are_settled(segment, target, 0, whole + 1, limit)
+}
+
+spec fn are_settled(segment: Segment, target: Target, first: Int, end: Int, limit: Int) -> Bool {
+  opaque
+  every place in first..end {
+    any look: Look {
+      look.stretch.has(place) and look.stretch.has(look.at) and look.bound(segment, target) >= limit
+    }
+  }
+}
+
+// A stretch, and where it's probed.
+data Look { stretch: Stretch, at: Fraction }
+
+// A stretch that's too short to halve, at under 10^-15 m, is judged by the probe's own distance.
+spec fn Look.bound(self, segment: Segment, target: Target) -> Int {
+  opaque
+
+  require @stretch.has(@at)
+
+  probe = Probe.new(segment, @at, target)
+  bound = probe.lower_bound(segment, @stretch)
+  i128(if @stretch.to - @stretch.from <= 1 { max(bound, probe.squared_distance) } else { bound })
+}
+
+// Whether its distance is the one that's measured from its place on this segment.
+pub spec fn Closest.is_on(self, segment: Segment, target: Target) -> Bool {
+  @squared_distance == target.squared_distance_to(segment.position_at(@at))
+}
+
+// Searches the segments in first..end.
 pub fn closest(segments: [Segment], tree: Tree, first: Size, end: Size, target: Target) -> Closest {
   require first < end <= segments.size
-  proved require tree.leaves().size == segments.size
+  proved require has_outlines(tree, segments)
   claim never panics
   claim first <= result.segment < end and result.is_in_range()
+  claim result.is_on(segments[result.segment], target)
+  claim every i in first..end { is_ruled_out(segments[i], target, result.tie_limit()) }
 
-  gap = target.gap_to(segments[first].start.position)
-  var best = Closest { segment: first, at: 0, squared_distance: gap.dot(gap) }
-  var walk = tree.walk(Rectangle.around(target.from, target.to), first, end)
+  squared_distance = target.squared_distance_to(segments[first].start.position)
+  var best = Closest { segment: first, at: 0, squared_distance }
+  var walk = tree.walk(target.outline(), first, end)
   while walk.next_within(best.square_to_beat()) is some(index) {
     invariant first <= best.segment < end and best.is_in_range()
+    invariant best.is_on(segments[best.segment], target)
     invariant walk.first == first and walk.end == end
+    invariant walk.tree == tree and walk.target == target.outline()
+    invariant every i in first..end {
+      walk.owes(i) or is_ruled_out(segments[i], target, best.tie_limit())
+    }
 
     best.improve_on(index, segments[index], target)
   }
 
   best
+}
+
+// The squared distance under which a place is nearer than this one, and not just tied with it.
+pub spec fn Closest.tie_limit(self) -> Int {
+  i128(@squared_distance) - (i128(@squared_distance) >> 68) - 16
 }
 
 // Anything above this is a tie, give or take rounding. Without that allowance, a search from the
@@ -91,16 +146,34 @@ fn Closest.square_to_beat(self) -> Area { @squared_distance - (@squared_distance
 fn Closest.improve_on(edit self, index: Size, segment: Segment, target: Target) {
   proved require @is_in_range()
   claim never panics
-  claim @is_in_range() and (@segment == old @segment or @segment == index)
+  claim @improves(old self, index, segment, target)
+  claim is_ruled_out(segment, target, @tie_limit())
 
   var waiting = [Stretch {}; max_waiting], count = 1
   while count > 0 {
-    invariant @is_in_range() and (@segment == old @segment or @segment == index)
+    invariant @improves(old self, index, segment, target)
     invariant 0 <= count < max_waiting and every i in 0..count { waiting[i].is_halved(i) }
+
+    // The waiting stretches run without a gap from what's settled to the segment's end.
+    invariant every i in 0..count {
+      waiting[i].to == if i == 0 { whole } else { waiting[i - 1].from }
+    }
+
+    invariant are_settled(
+      segment,
+      target,
+      0,
+      if count == 0 { whole + 1 } else { waiting[count - 1].from },
+      @tie_limit(),
+    )
 
     count -= 1
     stretch = waiting[count]
-    if @settle(index, segment, stretch, target) or stretch.to - stretch.from <= 1 { continue }
+    spec earlier_limit = @tie_limit()
+    if @settle(index, segment, stretch, target) or stretch.to - stretch.from <= 1 {
+      proof settled_stretch_joins(segment, target, stretch, earlier_limit, @tie_limit())
+      continue
+    }
 
     waiting[count] = Stretch { from: stretch.middle(), to: stretch.to }
     waiting[count + 1] = Stretch { from: stretch.from, to: stretch.middle() }
@@ -118,18 +191,25 @@ fn Closest.settle(
 ) -> Bool {
   proved require @is_in_range() and stretch.has(stretch.from)
   claim never panics
-  claim @is_in_range() and (@segment == old @segment or @segment == index)
+  claim @improves(old self, index, segment, target)
+  claim if result or stretch.to - stretch.from <= 1 {
+    are_settled(segment, target, stretch.from, stretch.to + 1, @tie_limit())
+  }
 
   var at = stretch.middle()
-  for _ in 0..max_probes {
-    invariant @is_in_range() and (@segment == old @segment or @segment == index)
+  for done in 0..max_probes {
+    invariant @improves(old self, index, segment, target)
     invariant stretch.has(at)
+    invariant if done > 0 and stretch.to - stretch.from <= 1 {
+      are_settled(segment, target, stretch.from, stretch.to + 1, @tie_limit())
+    }
 
     probe = Probe.new(segment, at, target)
     if probe.squared_distance < @squared_distance {
       self = Closest { segment: index, at, squared_distance: probe.squared_distance }
     }
 
+    proof look_settles(segment, target, Look { stretch, at }, @tie_limit())
     if probe.lower_bound(segment, stretch) >= @square_to_beat() { return true }
 
     step = stretch.step_to_lowest(at, probe.slope, probe.convexity)
@@ -141,6 +221,7 @@ fn Closest.settle(
 }
 
 fn Probe.new(segment: Segment, at: Fraction, target: Target) -> Probe {
+  claim result.squared_distance == target.squared_distance_to(segment.position_at(at))
   claim never panics
   claim result.at == at and result.is_in_range()
 

@@ -1,5 +1,6 @@
 // A part of a piece, laid on the grid.
 
+import ./bounds { Rectangle }
 import ./fixed { Fixed, Fraction, area, ratio, whole }
 import ./piece { Part }
 import ./series { Series, Sweep, direction_of, max_velocity }
@@ -104,6 +105,7 @@ pub fn Segment.station_at(self, at: Fraction) -> Metres {
 
 // The position, and the direction times the segment's length.
 pub fn Segment.motion_at(self, at: Fraction) -> (Vector, Vector) {
+  claim result.0 == @position_at(at)
   claim never panics
   claim result.0.is_near_grid() and result.1.is_within(max_velocity)
 
@@ -143,6 +145,14 @@ pub fn Segment.corners(self) -> (Vector, Vector) {
   low = Vector { x: min(a.x, b.x) - bulge, y: min(a.y, b.y) - bulge }
   high = Vector { x: max(a.x, b.x) + bulge, y: max(a.y, b.y) + bulge }
   (low, high)
+}
+
+pub fn Segment.outline(self) -> Rectangle {
+  claim never panics
+  claim result.holds(@start.position) and result.holds(@end.position)
+
+  (low, high) = @corners()
+  Rectangle.around(low, high)
 }
 
 pub fn Segment.is_on_grid(self) -> Bool {

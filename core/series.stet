@@ -193,11 +193,13 @@ pub fn Series.offset_at(self, at: Fraction) -> Vector {
 
 // The offset, and its derivative with respect to u.
 pub fn Series.motion_at(self, at: Fraction) -> (Vector, Vector) {
+  claim result.0 == @offset_at(at)
   claim never panics
   claim result.0.is_within(max_offset) and result.1.is_within(max_velocity)
 
   var offset = Vector {}, velocity = Vector {}
   for index, term in reverse @terms {
+    invariant offset == Series.offset_at.given(self, at).after(@terms.size - index).sum
     invariant offset.is_within((@terms.size - index) * max_term)
     invariant velocity.is_within((@terms.size - index) * max_offset)
 

@@ -1,6 +1,7 @@
 // An obstacle, in the form that a search measures distances to.
 
-import ./fixed { Fixed, one }
+import ./bounds { Rectangle }
+import ./fixed { Area, Fixed, one }
 import ./sizes { square_grows }
 import ./units { Point }
 import ./vector { Vector, dot_is_within, length_limits_coordinates, turning_keeps_length }
@@ -33,6 +34,7 @@ pub type Target { pub readonly from: Vector, pub readonly to: Vector, axis: Vect
 pub fn Target.new(obstacle: Obstacle) -> Target {
   proved require obstacle.is_on_grid()
   claim never panics
+  claim (result.from.to_point(), result.to.to_point()) == obstacle.ends()
 
   ends = obstacle.ends()
   (from, to) = (Vector.from_point(ends.0), Vector.from_point(ends.1))
@@ -45,6 +47,13 @@ pub fn Target.new(obstacle: Obstacle) -> Target {
 }
 
 pub fn Target.is_pole(self) -> Bool { @length == 0 }
+
+pub fn Target.outline(self) -> Rectangle {
+  claim never panics
+  claim result.holds(@from) and result.holds(@to)
+
+  Rectangle.around(@from, @to)
+}
 
 // A vector in the target's own axes, where x is along the wall and y is across it.
 pub fn Target.aligned(self, vector: Vector) -> Vector {
@@ -77,6 +86,15 @@ pub fn Target.gap_to(self, position: Vector) -> Vector {
   }
 
   gap
+}
+
+pub fn Target.squared_distance_to(self, position: Vector) -> Area {
+  proved require position.is_near_grid()
+  claim never panics
+  claim result >= 0
+
+  gap = @gap_to(position)
+  gap.dot(gap)
 }
 
 pub fn Target.nearest_to(self, position: Vector) -> Vector {

@@ -123,3 +123,17 @@ proof fn stations_are_on_road(road: Road) {
   stations_rise(road.segments)
   prove road.segments[road.segments.size - 1].end.station == road.length
 }
+
+proof fn lies_in_its_span(road: Road, index: Int) {
+  require 0 <= index < road.segments.size
+  claim road.spans.get(road.segments[index].piece) is some(span)
+    and span.start_station <= road.segments[index].start.station
+    and road.segments[index].end.station <= span.end_station
+
+  stations_rise(road.segments)
+  piece = road.segments[index].piece
+  (first, last) = (road.firsts[piece], road.firsts[piece + 1] - 1)
+  prove first <= index <= last < road.segments.size
+  prove road.spans[piece].runs_between(road.segments[first].start, road.segments[last].end)
+  prove road.segments[index].end.station <= road.segments[last].end.station
+}
