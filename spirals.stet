@@ -128,6 +128,7 @@ spec fn total_length(pieces: [Piece]) -> Int { pieces.sum(piece => piece.length.
 // Lays the pieces end to end. Each sets off with the position and heading that the last ended on.
 pub fn Road.new(start: Pose, pieces: [Piece]) -> Road fails Refusal {
   claim never panics
+  claim terminates
   claim if succeeds { result.spans.size == pieces.size }
   claim if succeeds { result.spans[0].start == start.wrapped() }
   claim if succeeds {
@@ -139,6 +140,11 @@ pub fn Road.new(start: Pose, pieces: [Piece]) -> Road fails Refusal {
   }
 
   claim if fails :too_tight(index) { index < pieces.size and not plans.fits_format(pieces[index]) }
+  claim if fails :no_pieces { pieces.is_empty() }
+  claim if fails :no_length(index) { index < pieces.size and pieces[index].length <= 0 }
+  claim if fails :too_long(index) {
+    index < pieces.size and total_length(pieces[..=index]) > Int.max_value()
+  }
 
   check_pieces(pieces)
   if not start.point.is_on_grid() { fail :leaves_grid(0) }
@@ -182,6 +188,7 @@ pub fn Road.new(start: Pose, pieces: [Piece]) -> Road fails Refusal {
 // heading is from -pi to pi.
 pub fn Road.pose_at(self, station: Metres) -> Pose? {
   claim never panics
+  claim terminates
   claim (result is not none) == (0 <= station <= @length)
 
   // At a joint, it's exactly the pose that the spans on both sides give.
@@ -210,6 +217,7 @@ pub fn Road.pose_at(self, station: Metres) -> Pose? {
 // The closest approach of the whole road. If several places tie, it's always the same one of them.
 pub fn Road.nearest(self, obstacle: Obstacle) -> Nearest fails QueryError {
   claim never panics
+  claim terminates
   claim succeeds == obstacle.is_on_grid()
   claim if fails { fails :off_grid(point) and point == obstacle.stray_end() }
   claim if succeeds { @has_place(result) and @has_measured(obstacle, result) }
@@ -223,6 +231,7 @@ pub fn Road.nearest(self, obstacle: Obstacle) -> Nearest fails QueryError {
 // The closest approach of one piece, even if another comes closer.
 pub fn Road.nearest_on(self, piece: Int, obstacle: Obstacle) -> Nearest fails QueryError {
   claim never panics
+  claim terminates
   claim succeeds == (0 <= piece < @spans.size and obstacle.is_on_grid())
   claim if fails :off_grid(point) { point == obstacle.stray_end() }
   claim if succeeds {
@@ -245,6 +254,7 @@ pub fn Road.nearest_on(self, piece: Int, obstacle: Obstacle) -> Nearest fails Qu
 // call isn't clear.
 pub fn Road.clearance(self, obstacle: Obstacle, margin: Metres) -> Clearance fails QueryError {
   claim never panics
+  claim terminates
   claim fails == (margin < 0 or not obstacle.is_on_grid())
   claim if fails :off_grid(point) { point == obstacle.stray_end() }
   claim if succeeds { Road.nearest(self, obstacle) returned result.nearest }
@@ -386,6 +396,11 @@ fn check_pieces(pieces: [Piece]) fails Refusal {
   }
 
   claim if fails :too_tight(index) { index < pieces.size and not plans.fits_format(pieces[index]) }
+  claim if fails :no_pieces { pieces.is_empty() }
+  claim if fails :no_length(index) { index < pieces.size and pieces[index].length <= 0 }
+  claim if fails :too_long(index) {
+    index < pieces.size and total_length(pieces[..=index]) > Int.max_value()
+  }
 
   if pieces.is_empty() { fail :no_pieces }
 
@@ -417,6 +432,7 @@ fn lay(index: Size, piece: Piece, start: Joint, edit segments: List<Segment>) ->
     invariant leads_to(segments, joint)
     invariant _rest.piece == piece and joint.station == start.station + _rest.done
     invariant extends(segments, old segments, index, start, joint)
+    decreases (piece.length - joint.station + start.station).units
 
     segment = Segment.new(index, joint, shape)
     if not segment.is_on_grid() { fail :leaves_grid(index) }

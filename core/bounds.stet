@@ -152,6 +152,8 @@ pub spec fn Walk.owes(self, leaf: Int) -> Bool {
   @first <= leaf < @end and leads_to(@waiting.items(), leaf)
 }
 
+pub spec fn Walk.work_left(self) -> Int { work_under(@waiting.items()) }
+
 pub fn Tree.walk(self, target: Rectangle, first: Size, end: Size) -> Walk {
   proved require first < end <= @leaves().size
   claim never panics
@@ -169,6 +171,8 @@ pub fn Tree.walk(self, target: Rectangle, first: Size, end: Size) -> Walk {
 // The next leaf, if its squared gap from the target is under the limit. After none, the walk is
 // over.
 pub fn Walk.next_within(edit self, limit: Area) -> Size? {
+  claim terminates
+  claim if result is not none { 0 <= @work_left() < (old self).work_left() }
   claim never panics
   claim @tree == old @tree and @target == old @target and @first == old @first and @end == old @end
 
@@ -189,6 +193,9 @@ pub fn Walk.next_within(edit self, limit: Area) -> Size? {
     invariant every leaf in @first..@end {
       if leads_to(old @waiting.items(), leaf) { leads_to(@waiting.items(), leaf) }
     }
+
+    invariant work_under(@waiting.items()) <= work_under(old @waiting.items())
+    decreases work_under(@waiting.items())
 
     spec before = @waiting.items()
     node = try take_nearest(edit @waiting)
@@ -212,6 +219,10 @@ pub fn Walk.next_within(edit self, limit: Area) -> Size? {
 
 fn take_nearest(edit waiting: Heap<Node>) -> Node? {
   proved require is_heap(waiting.items(), is_nearer)
+  claim if result is some(nearest) {
+    work_under(waiting.items()) == work_under(old waiting.items()) - full_size(nearest.level)
+  }
+
   claim is_heap(waiting.items(), is_nearer)
   claim every node in waiting.items() { (old waiting.items()).has(node) }
   claim every node in old waiting.items() {
@@ -229,6 +240,7 @@ fn Tree.add_children(self, parent: Node, target: Rectangle, edit waiting: Heap<N
   proved require @has_node(parent, target) and parent.level > 0
   proved require is_heap(waiting.items(), is_nearer)
   proved require every node in waiting.items() { @has_node(node, target) }
+  claim work_under(waiting.items()) < work_under(old waiting.items()) + full_size(parent.level)
   claim never panics
   claim is_heap(waiting.items(), is_nearer)
   claim every node in waiting.items() { @has_node(node, target) }
@@ -247,6 +259,9 @@ fn Tree.add_children(self, parent: Node, target: Rectangle, edit waiting: Heap<N
         leads_to(waiting.items(), leaf)
       }
     }
+
+    invariant work_under(waiting.items())
+      == work_under(old waiting.items()) + (child - eldest) * full_size(level)
 
     waiting.push(@node(level, child, target), is_nearer)
   }

@@ -2,7 +2,7 @@
 
 import ./fixed { Fixed }
 import ./series { Sweep }
-import ./sizes { factor_is_within, product_is_within }
+import ./sizes { factor_is_within, is_near, product_is_within }
 import ./units { Metres, from_metres, reciprocal }
 
 // On a tighter curve, the smallest step along the road would turn it by more than a microradian.
@@ -84,6 +84,8 @@ pub Parts is Iterator {
     }
 
     while @done < @piece.length {
+      decreases @stride.units
+
       if part_at(@piece, @done, min(@stride, @piece.length - @done)) is some(found) {
         @done += found.length
         return found
@@ -99,6 +101,7 @@ pub Parts is Iterator {
 // Returns none if one series can't cover this much.
 fn part_at(piece: Piece, from: Metres, length: Metres) -> Part? {
   proved require fits_format(piece) and 0 <= from < from + length <= piece.length
+  claim if length == 0.000000001 { result is not none }
   claim never panics
   claim if result is some(found) { found.length == length and found.fits_series() }
 
@@ -114,11 +117,12 @@ fn part_at(piece: Piece, from: Metres, length: Metres) -> Part? {
 
 fn rate_over(length: Metres, per_metre: Fixed) -> Fixed {
   proved require 0 < length <= max_part_length and per_metre.is_within(3_001)
+  claim if length == 0.000000001 { is_near(result.steps(), 0, 1 << 80) }
   claim never panics
   claim result.is_within(3_001 * 4_096)
 
   metres = from_metres(length)
-  proof product_is_within(per_metre.steps(), metres.steps(), 3_001 << 96, 4_096 << 96)
+  proof product_is_within(per_metre.steps(), metres.steps(), 3_001 << 96, metres.steps())
   per_metre.times(metres)
 }
 

@@ -47,7 +47,7 @@ spec fn Stretch.has(self, at: Int) -> Bool { 0 <= @from <= at <= @to }
 
 // Whether it's no longer than a segment that has been halved this many times.
 spec fn Stretch.is_halved(self, times: Int) -> Bool {
-  0 <= times <= 62 and @has(@from) and @to - @from <= 1 << (62 - times)
+  0 <= times <= 62 and 0 <= @from < @to and @to - @from <= 1 << (62 - times)
 }
 
 // In square metres, the most that the squared distance can be, and the most for a probe's other
@@ -111,6 +111,7 @@ pub spec fn Closest.is_on(self, segment: Segment, target: Target) -> Bool {
 pub fn closest(segments: [Segment], tree: Tree, first: Size, end: Size, target: Target) -> Closest {
   require first < end <= segments.size
   proved require has_outlines(tree, segments)
+  claim terminates
   claim never panics
   claim first <= result.segment < end and result.is_in_range()
   claim result.is_on(segments[result.segment], target)
@@ -127,6 +128,8 @@ pub fn closest(segments: [Segment], tree: Tree, first: Size, end: Size, target: 
     invariant every i in first..end {
       walk.owes(i) or is_ruled_out(segments[i], target, best.tie_limit())
     }
+
+    decreases walk.work_left()
 
     best.improve_on(index, segments[index], target)
   }
@@ -145,6 +148,7 @@ fn Closest.square_to_beat(self) -> Area { @squared_distance - (@squared_distance
 
 fn Closest.improve_on(edit self, index: Size, segment: Segment, target: Target) {
   proved require @is_in_range()
+  claim terminates
   claim never panics
   claim @improves(old self, index, segment, target)
   claim is_ruled_out(segment, target, @tie_limit())
@@ -166,6 +170,8 @@ fn Closest.improve_on(edit self, index: Size, segment: Segment, target: Target) 
       if count == 0 { whole + 1 } else { waiting[count - 1].from },
       @tie_limit(),
     )
+
+    decreases (whole - top(waiting, count).from + min(count, 1), top(waiting, count).to)
 
     count -= 1
     stretch = waiting[count]

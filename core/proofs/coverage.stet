@@ -49,3 +49,8 @@ pub proof fn stays_ruled_out(segment: Segment, target: Target, earlier_limit: In
     is_ruled_out(segment, target, limit)
   }
 }
+
+// The stretch that's looked at next.
+spec fn top(waiting: [Stretch], count: Int) -> Stretch {
+  waiting.get(count - 1) else Stretch { from: whole, to: whole }
+}

@@ -19,6 +19,19 @@ spec fn Tree.has_node(self, node: Node, target: Rectangle) -> Bool {
     and i128(node.squared_gap) == @levels[node.level][node.index].exact_gap(target)
 }
 
+// The most rectangles that there can be in and under one at this level.
+spec fn full_size(level: Int) -> Int {
+  claim result >= 1
+
+  if level <= 0 { 1 } else { 1 + 2 * full_size(level - 1) }
+}
+
+spec fn work_under(nodes: [Node]) -> Int {
+  claim result >= 0
+
+  nodes.sum(node => full_size(node.level))
+}
+
 proof fn has_ancestor(tree: Tree, leaf: Int, level: Int) {
   require 0 <= leaf < tree.leaves().size, 0 <= level < tree.levels.size
   claim 0 <= ancestor(leaf, level) < tree.levels[level].size
