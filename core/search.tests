@@ -3,7 +3,8 @@ import ./fixed { one }
 import ./piece { Part }
 import ./segment { Joint, Pose }
 import ./series { Sweep }
-import ./units { Metres, Point }
+import ./units { Metres, Point, Radians }
+import ./vector { Vector }
 
 // A segment of 10 m that turns as much as a series allows, or less.
 fn random_segment(edit rng: random.Rng) -> Segment {
@@ -40,4 +41,102 @@ test "a segment stays between its corners" (seed: u64) {
     position = segment.position_at(whole / 16 * n)
     expect low.x <= position.x <= high.x and low.y <= position.y <= high.y
   }
+}
+
+// The proof of a search takes two things on trust: a probe's lower bound, and a segment's corners.
+// The tests from here on try those at every size and heading.
+
+// Every power of two, up to 2^bits, is as likely as any other.
+fn any_size(edit rng: random.Rng, bits: Int) -> Int { rng.between(1, 1 << rng.between(0, bits)) }
+
+fn any_segment(edit rng: random.Rng) -> Segment {
+  Sweep { start_rate, end_rate } = random_segment(edit rng).sweep
+  easing = if rng.chance(0.7) { 0 } else { rng.between(1, 60) }
+  sweep = Sweep { start_rate: start_rate >> easing, end_rate: end_rate >> easing }
+  length = min(Metres.units(any_size(edit rng, 50)), 4_096)
+  heading = Radians.units(rng.between(Radians(-4).units, Radians(4).units))
+  Segment.new(0, Joint.first(Pose { point: Point { x: 0, y: 0 }, heading }), Part { length, sweep })
+}
+
+// Around the road, or around a centre of its curvature, where the distance is flattest.
+fn any_point(segment: Segment, edit rng: random.Rng) -> Point {
+  at = rng.between(0, whole)
+  (position, velocity) = segment.motion_at(at)
+  rate = segment.sweep.rate_at(at) >> 80
+  centre = if rng.chance(0.4) and rate.abs() >= 64 {
+    position.plus(Vector {
+      x: -velocity.y / i128(rate) * 65_536,
+      y: velocity.x / i128(rate) * 65_536,
+    })
+  } else {
+    position
+  }
+
+  spread = if rng.chance(0.5) { segment.end.station.units } else { any_size(edit rng, 57) }
+  Point { x, y } = centre.to_point()
+  Point {
+    x: x + Metres.units(rng.between(-spread, spread)),
+    y: y + Metres.units(rng.between(-spread, spread)),
+  }
+}
+
+fn any_target(segment: Segment, edit rng: random.Rng) -> Target {
+  end = any_point(segment, edit rng)
+  Target.new(if rng.chance(0.4) { :pole(end) } else { :wall(end, any_point(segment, edit rng)) })
+}
+
+// The least squared distance of 33 places, plus the rounding that ACCURACY.md allows a bound.
+fn highest_fair_bound(segment: Segment, stretch: Stretch, target: Target) -> Area {
+  stride = (stretch.to - stretch.from) / 32
+  squares = List.filled_by(
+    33,
+    n => target.squared_distance_to(segment.position_at(stretch.from + stride * n)),
+  )
+  least = squares.min() else panic("there are 33")
+  least + (least >> 68) + 16
+}
+
+test "a lower bound holds at every size, and after any number of halvings" (seed: u64) {
+  var rng = random.new(seed)
+  segment = any_segment(edit rng)
+  target = any_target(segment, edit rng)
+  for halvings in [0, 1, 2, rng.between(3, 57)] {
+    width = whole >> halvings
+    from = width * rng.below(1 << halvings)
+    stretch = Stretch { from, to: from + width }
+    highest = highest_fair_bound(segment, stretch, target)
+    for at in [stretch.from, stretch.middle(), stretch.to, rng.between(stretch.from, stretch.to)] {
+      expect Probe.new(segment, at, target).lower_bound(segment, stretch) <= highest
+    }
+  }
+}
+
+test "a segment of any size and heading stays between its corners, but for rounding" (seed: u64) {
+  var rng = random.new(seed)
+  segment = any_segment(edit rng)
+  (low, high) = segment.corners()
+  for n in 0..=32 {
+    Vector { x, y } = segment.position_at(whole / 32 * n)
+    expect low.x - 256 <= x <= high.x + 256 and low.y - 256 <= y <= high.y + 256
+  }
+}
+
+test "an arc that bulges straight out from its chord stays between its corners" {
+  // It sets off a quarter of a radian short of each axis, and turns by half a radian.
+  heading: Radians = each(-0.25, 1.320796326794897, 2.891592653589793, -1.820796326794897)
+  joint = Joint.first(Pose { point: Point { x: 0, y: 0 }, heading })
+  sweep = Sweep { start_rate: one / 2, end_rate: one / 2 }
+  segment = Segment.new(0, joint, Part { length: 4_096, sweep })
+  (low, high) = segment.corners()
+  Vector { x, y } = segment.position_at(whole / 2)
+  expect low.x <= x <= high.x and low.y <= y <= high.y
+}
+
+test "outlines are no further apart than the segment and the obstacle are" (seed: u64) {
+  var rng = random.new(seed)
+  segment = any_segment(edit rng)
+  target = any_target(segment, edit rng)
+  tree = Tree.new([segment.outline()])
+  var walk = tree.walk(target.outline(), 0, 1)
+  expect walk.next_within(highest_fair_bound(segment, Stretch {}, target)) == 0
 }
