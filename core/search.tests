@@ -111,6 +111,32 @@ test "a lower bound holds at every size, and after any number of halvings" (seed
   }
 }
 
+// The bound has room to spare, so sampling wouldn't notice if a part of its allowance were lost.
+test "a pole's lower bound is the one that ACCURACY.md derives" (seed: u64) {
+  var rng = random.new(seed)
+  segment = random_segment(edit rng)
+  probe = Probe.new(segment, rng.between(0, whole), Target.new(:pole(random_point(edit rng))))
+  (start, end) = (in_radians(segment.sweep.start_rate), in_radians(segment.sweep.end_rate))
+  (rate, change) = (max(start.abs(), end.abs()), (end - start).abs())
+  (slope, convexity) = (in_square_metres(probe.slope), in_square_metres(probe.convexity))
+  at = F64(probe.at) / F64(whole)
+  reach = max(at, 1.0 - at)
+
+  third = change * in_square_metres(probe.sideways).abs()
+    + rate * (rate + change) * (slope.abs() + convexity.abs() * reach)
+  flattened = convexity - third * reach / 2.0
+  var lowest = 0.0
+  for offset in [-at, 1.0 - at, (-slope / flattened).clamp(-at, 1.0 - at)] {
+    lowest = min(lowest, (2.0 * slope + flattened * offset) * offset)
+  }
+
+  expected = max(in_square_metres(probe.squared_distance) + lowest, 0.0)
+  expect (in_square_metres(probe.lower_bound(segment, Stretch {})) - expected).abs() < 1e-9
+}
+
+fn in_radians(rate: Fixed) -> F64 { F64(i128(rate)) / F64(i128(one)) }
+fn in_square_metres(square: Area) -> F64 { F64(i128(square)) / F64(i128(1) << 68) }
+
 test "a segment of any size and heading stays between its corners, but for rounding" (seed: u64) {
   var rng = random.new(seed)
   segment = any_segment(edit rng)

@@ -149,7 +149,7 @@ pub fn Segment.corners(self) -> (Vector, Vector) {
 
 pub fn Segment.outline(self) -> Rectangle {
   claim never panics
-  claim result.holds(@start.position) and result.holds(@end.position)
+  claim result.holds(@corners().0) and result.holds(@corners().1)
 
   (low, high) = @corners()
   Rectangle.around(low, high)
