@@ -153,15 +153,12 @@ pub fn Road.new(start: Pose, pieces: [Piece]) -> Road fails Refusal {
   spec var firsts: List<Size> = [0]
   for index, piece in pieces {
     invariant spans.size == index and are_shared_out(segments, spans, firsts)
-    invariant leads_to(segments, joint)
     invariant joint.station.units == total_length(pieces[..index])
     invariant if index == 0 {
       joint.pose() == start.wrapped()
     } else {
       spans[0].start_station == 0 and spans[0].start == start.wrapped()
     }
-
-    invariant every i, done in spans { done.end_station == done.start_station + pieces[i].length }
 
     prove total_length(pieces[..index + 1]) == (joint.station + piece.length).units
     spec earlier = segments
@@ -312,10 +309,9 @@ fn Road.nearest_among(self, first: Size, end: Size, obstacle: Obstacle) -> Neare
     if 0 < less < distance { @keeps_away(first, end, obstacle, less) }
   } by {
     nanometre_covers_ties(closest, root.steps() >> 62, less)
-    unfold @keeps_away(first, end, obstacle, less)
   }
 
-  nearest = Nearest {
+  Nearest {
     piece: segment.piece,
     station: segment.station_at(closest.at),
     pose: segment.pose_at(closest.at),
@@ -323,10 +319,6 @@ fn Road.nearest_among(self, first: Size, end: Size, obstacle: Obstacle) -> Neare
     distance,
     side: segment.side_of(closest.at, obstacle_point),
   }
-
-  prove @is_measured_at(closest, obstacle, nearest)
-  proof unfold @has_measured(obstacle, nearest)
-  nearest
 }
 
 // Whether the search's bounds put every place on the segments in first..end this far from an
@@ -406,9 +398,6 @@ fn check_pieces(pieces: [Piece]) fails Refusal {
 
   var length: Metres = 0
   for index, piece in pieces {
-    invariant length.units == total_length(pieces[..index])
-    invariant every count in 0..=index { total_length(pieces[..count]) <= Int.max_value() }
-
     if piece.length <= 0 { fail :no_length(index) }
     if plans.is_too_tight(piece) { fail :too_tight(index) }
     length = length.checked_add(piece.length) else fail :too_long(index)
@@ -431,7 +420,6 @@ fn lay(index: Size, piece: Piece, start: Joint, edit segments: List<Segment>) ->
   for shape in plans.split(piece) {
     invariant leads_to(segments, joint)
     invariant _rest.piece == piece and joint.station == start.station + _rest.done
-    invariant extends(segments, old segments, index, start, joint)
     decreases (piece.length - joint.station + start.station).units
 
     segment = Segment.new(index, joint, shape)

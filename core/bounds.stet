@@ -107,12 +107,6 @@ pub fn Tree.new(take leaves: List<Rectangle>) -> Tree {
   var levels = List<List<Rectangle>>(), level = leaves
   while level.size > 1 {
     invariant levels.size <= 48 and 1 <= level.size <= 1 << (48 - levels.size)
-    invariant are_stacked(levels)
-    invariant if levels.is_empty() {
-      level == old leaves
-    } else {
-      levels[0] == old leaves and are_parents(level, levels[levels.size - 1])
-    }
 
     parents = parents_of(level)
     levels.push(replace(edit level, parents))
@@ -252,8 +246,6 @@ fn Tree.add_children(self, parent: Node, target: Rectangle, edit waiting: Heap<N
 
   (level, eldest) = (parent.level - 1, 2 * parent.index)
   for child in eldest..min(eldest + 2, @levels[level].size) {
-    invariant is_heap(waiting.items(), is_nearer)
-    invariant every node in waiting.items() { @has_node(node, target) }
     invariant every leaf in 0..@leaves().size {
       if eldest <= ancestor(leaf, level) < child or leads_to(old waiting.items(), leaf) {
         leads_to(waiting.items(), leaf)

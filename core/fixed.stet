@@ -80,7 +80,7 @@ pub fn Fixed.share_of(self, total: Fixed) -> Fixed {
   claim result.is_within(1) and (result >= 0) == (self >= 0)
 
   share = i128(one).mul_div(i128(self), i128(total), :floor)
-  prove share is not none by { cases self < 0 }
+  prove share is not none
   Fixed(share else panic("a share is at most 1"))
 }
 
@@ -152,7 +152,6 @@ inline fn fraction_of(n: i128, by: Fraction) -> i128 {
   claim -max(n, -n) <= result <= max(n, -n)
 
   proof product_is_within(high_word(n), by, 15 << 59, whole)
-  proof product_is_within(low_word(n), by, 1 << 64, whole)
   proof product_is_within(n, by, max(n, -n), whole)
   ((high_word(n) * by) << (64 - fraction_bits)) + ((low_word(n) * by) >> fraction_bits)
 }

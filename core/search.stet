@@ -121,10 +121,8 @@ pub fn closest(segments: [Segment], tree: Tree, first: Size, end: Size, target: 
   var best = Closest { segment: first, at: 0, squared_distance }
   var walk = tree.walk(target.outline(), first, end)
   while walk.next_within(best.square_to_beat()) is some(index) {
-    invariant first <= best.segment < end and best.is_in_range()
-    invariant best.is_on(segments[best.segment], target)
-    invariant walk.first == first and walk.end == end
-    invariant walk.tree == tree and walk.target == target.outline()
+    // The best so far is a real place, and only the segments that are still to come can beat it.
+    invariant first <= best.segment < end and best.is_on(segments[best.segment], target)
     invariant every i in first..end {
       walk.owes(i) or is_ruled_out(segments[i], target, best.tie_limit())
     }
@@ -155,7 +153,6 @@ fn Closest.improve_on(edit self, index: Size, segment: Segment, target: Target) 
 
   var waiting = [Stretch {}; max_waiting], count = 1
   while count > 0 {
-    invariant @improves(old self, index, segment, target)
     invariant 0 <= count < max_waiting and every i in 0..count { waiting[i].is_halved(i) }
 
     // The waiting stretches run without a gap from what's settled to the segment's end.
@@ -175,11 +172,7 @@ fn Closest.improve_on(edit self, index: Size, segment: Segment, target: Target) 
 
     count -= 1
     stretch = waiting[count]
-    spec earlier_limit = @tie_limit()
-    if @settle(index, segment, stretch, target) or stretch.to - stretch.from <= 1 {
-      proof settled_stretch_joins(segment, target, stretch, earlier_limit, @tie_limit())
-      continue
-    }
+    if @settle(index, segment, stretch, target) or stretch.to - stretch.from <= 1 { continue }
 
     waiting[count] = Stretch { from: stretch.middle(), to: stretch.to }
     waiting[count + 1] = Stretch { from: stretch.from, to: stretch.middle() }
@@ -204,8 +197,6 @@ fn Closest.settle(
 
   var at = stretch.middle()
   for done in 0..max_probes {
-    invariant @improves(old self, index, segment, target)
-    invariant stretch.has(at)
     invariant if done > 0 and stretch.to - stretch.from <= 1 {
       are_settled(segment, target, stretch.from, stretch.to + 1, @tie_limit())
     }
@@ -234,11 +225,9 @@ fn Probe.new(segment: Segment, at: Fraction, target: Target) -> Probe {
   motion = segment.motion_at(at)
   (gap, velocity) = (target.gap_to(motion.0), target.aligned(motion.1))
   proof {
-    dot_is_within(motion.1, motion.1, max_velocity, max_velocity)
     length_limits_coordinates(velocity, 7_300_000)
     dot_is_within(gap, velocity, 708_000_000, 7_300_000)
     dot_is_within(gap, velocity.left(), 708_000_000, 7_300_000)
-    dot_is_within(velocity, velocity, 7_300_000, 7_300_000)
   }
 
   sideways = gap.dot(velocity.left())

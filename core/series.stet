@@ -103,9 +103,7 @@ pub fn Series.new(direction: Vector, sweep: Sweep, length: Fixed) -> Series {
     invariant summed.size == count and is_on_course(summed, coefficient, sweep)
     invariant previous == item(summed, count - 1) and (summed + [coefficient])[0] == direction
     invariant adds_up(summed, Vector {}, end_direction) and end_direction.is_within(2 * count)
-    invariant every term in terms { term.is_within(max_term) }
 
-    proof ceilings_fall(count)
     terms[count] = term_of(count, coefficient, length)
     end_direction = end_direction.plus(coefficient)
     next = next_coefficient(count, previous, coefficient, sweep)
@@ -126,7 +124,6 @@ inline fn term_of(n: Int, coefficient: Vector, length: Fixed) -> Vector {
   claim never panics
   claim result.is_within(max_term)
 
-  proof reciprocal_is_close(n)
   share = length.times(reciprocals[n])
   prove 0 <= share and share.is_within(4_096)
   coefficient.times(share)
@@ -141,8 +138,6 @@ inline fn next_coefficient(n: Int, previous: Vector, coefficient: Vector, sweep:
   claim follows(n + 1, previous, coefficient, result, sweep, 100)
 
   proof {
-    ceilings_fall(n)
-    reciprocal_is_close(n)
     pull_is_small(previous.x.steps(), coefficient.x.steps(), sweep)
     pull_is_small(previous.y.steps(), coefficient.y.steps(), sweep)
   }
@@ -150,7 +145,6 @@ inline fn next_coefficient(n: Int, previous: Vector, coefficient: Vector, sweep:
   pull = coefficient.times(sweep.start_rate).plus(previous.times(sweep.rate_change()))
   next = pull.left().times(reciprocals[n])
   proof {
-    unfold follows(n + 1, previous, coefficient, next, sweep, 100)
     coordinate_follows(
       n,
       -previous.y.steps(),

@@ -20,6 +20,4 @@ pub proof fn square_grows(a: Int, b: Int) {
 pub proof fn root_is_within(a: Int, b: Int, most: Int) {
   require most >= 0, a * a + b * b <= most * most
   claim is_near(a, 0, most)
-
-  if not is_near(a, 0, most) { square_grows(most + 1, a) }
 }

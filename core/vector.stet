@@ -117,7 +117,6 @@ pub fn Vector.unit(self) -> Vector {
   longest = max(@x.abs(), @y.abs())
   var unit = Vector { x: @x.share_of(longest), y: @y.share_of(longest) }
   for done in 0..8 {
-    invariant unit.shares_quadrant(self)
     invariant if done == 0 { unit.is_within(1) } else { unit.is_short() }
 
     unit = unit.nearer_unit()

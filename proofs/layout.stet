@@ -101,13 +101,6 @@ proof fn only_neighbours_meet(segments: [Segment], i: Int, j: Int, station: Metr
   claim if station == segments[j].end.station { i == j or i == j + 1 }
 
   stations_rise(segments)
-  if i + 1 < j {
-    prove segments[i + 1].end.station <= segments[j].start.station
-  }
-
-  if j + 1 < i {
-    prove segments[j + 1].end.station <= segments[i].start.station
-  }
 }
 
 proof fn firsts_rise(road: Road) {
@@ -135,5 +128,4 @@ proof fn lies_in_its_span(road: Road, index: Int) {
   (first, last) = (road.firsts[piece], road.firsts[piece + 1] - 1)
   prove first <= index <= last < road.segments.size
   prove road.spans[piece].runs_between(road.segments[first].start, road.segments[last].end)
-  prove road.segments[index].end.station <= road.segments[last].end.station
 }

@@ -11,7 +11,5 @@ proof fn nanometre_covers_ties(closest: search.Closest, root: Int, less: Metres)
   // Half a nanometre is over eight steps.
   (low, high) = (less.units * (1 << 34), (root - 8) * 1_000_000_000)
   product_grows(low, low, high, high)
-  unfold square_of(less)
-  prove square_of(less) <= (root - 8) * (root - 8) + 1
   mul_monotonic(root, 1 << 64, root)
 }

@@ -13,9 +13,6 @@ proof fn partial_products_fit(a: Int, b: Int, shift: Size) {
   product_is_within(a >> 64, low_part(b), max(a >> 64, -(a >> 64)), 1 << 64)
   product_is_within(b >> 64, low_part(a), max(b >> 64, -(b >> 64)), 1 << 64)
   product_is_within(low_part(a), low_part(b), 1 << 64, 1 << 64)
-  prove is_near(crossed, 0, 31 << 122)
-  prove is_near(a * b, (a >> 64) * (b >> 64) * (1 << 128), 1 << 192)
-  prove is_near(a * b, 0, if shift == 96 { 15 << 219 } else { 15 << 247 }) by { cases shift == 96 }
 }
 
 spec fn low_part(n: Int) -> Int { n - (n >> 64) * (1 << 64) }
@@ -27,11 +24,4 @@ proof fn step_stays_above_root(square: Int, root: Int) {
 
   claim next >= 1 and square < (next + 1) * (next + 1) and square / root <= root + 2
   claim if next >= root { root * root <= square }
-
-  over = square / root + 1
-  prove (over - 1) * root <= square < over * root
-  prove (root - over) * (root - over) >= 0
-  product_grows(root + over, root + over, 2 * (next + 1), 2 * (next + 1))
-  if next >= root { mul_monotonic(root, over - 1, root) }
-  if over > root + 3 { mul_monotonic(root + 3, over - 1, root) }
 }

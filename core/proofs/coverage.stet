@@ -27,20 +27,6 @@ proof fn look_settles(segment: Segment, target: Target, look: Look, limit: Int) 
   }
 
   unfold look.bound(segment, target)
-  unfold are_settled(segment, target, look.stretch.from, look.stretch.to + 1, limit)
-}
-
-proof fn settled_stretch_joins(
-  segment: Segment,
-  target: Target,
-  stretch: Stretch,
-  earlier_limit: Int,
-  limit: Int,
-) {
-  require are_settled(segment, target, 0, stretch.from, earlier_limit), limit <= earlier_limit
-  require are_settled(segment, target, stretch.from, stretch.to + 1, limit)
-  claim are_settled(segment, target, 0, stretch.to, limit)
-  claim are_settled(segment, target, 0, stretch.to + 1, limit)
 }
 
 pub proof fn stays_ruled_out(segment: Segment, target: Target, earlier_limit: Int, limit: Int) {

@@ -75,17 +75,10 @@ spec fn is_solution(c: [Vector], sweep: Sweep) -> Bool {
   }
 }
 
-proof fn reciprocal_is_close(n: Int) {
-  require 0 <= n < max_terms
-  claim 0 < reciprocals[n] <= one and scale - 32 <= reciprocals[n].steps() * (n + 1) <= scale by {
-    cases n
-  }
-}
-
 proof fn ceilings_fall(n: Int) {
   require 0 <= n < max_terms
-  claim 0 <= ceiling(n - 1) <= first_ceiling and 0 <= ceiling(n) <= first_ceiling by { cases n }
-  claim 4 * ceiling(n) + ceiling(n - 1) + 800 <= 8 * (n + 1) * ceiling(n + 1) by { cases n }
+  claim 0 <= ceiling(n - 1) <= first_ceiling and 0 <= ceiling(n) <= first_ceiling
+  claim 4 * ceiling(n) + ceiling(n - 1) + 800 <= 8 * (n + 1) * ceiling(n + 1)
 }
 
 proof fn unit_is_under_ceiling(direction: Vector) {
@@ -96,9 +89,6 @@ proof fn unit_is_under_ceiling(direction: Vector) {
 proof fn pull_is_small(first: Int, second: Int, sweep: Sweep) {
   require is_near(first, 0, first_ceiling), is_near(second, 0, first_ceiling), sweep.is_gentle()
   claim is_near(second * sweep.start_rate.steps() + first * sweep.exact_change(), 0, scale * scale)
-
-  product_is_within(second, sweep.start_rate.steps(), first_ceiling, 1 << 95)
-  product_is_within(first, sweep.exact_change(), first_ceiling, 1 << 93)
 }
 
 // One coordinate of next_coefficient.
@@ -114,14 +104,11 @@ proof fn coordinate_follows(n: Int, first: Int, second: Int, sweep: Sweep, pull:
   claim is_near(third, 0, ceiling(n + 1))
 
   reciprocal = reciprocals[n].steps()
-  reciprocal_is_close(n)
   ceilings_fall(n)
   product_is_within(sweep.start_rate.steps(), second, 1 << 95, ceiling(n))
   product_is_within(sweep.exact_change(), first, 1 << 93, ceiling(n - 1))
   product_is_within(pull, reciprocal * (n + 1) - scale, scale, 32)
   product_is_within(n + 1, third * scale - pull * reciprocal, 32, scale)
-  prove is_near((n + 1) * third * scale, exact, 100 * scale)
-  factor_is_within(n + 1, third, ceiling(n + 1))
 }
 
 proof fn stays_on_course(c: [Vector], last: Vector, next: Vector, sweep: Sweep) {
@@ -130,8 +117,6 @@ proof fn stays_on_course(c: [Vector], last: Vector, next: Vector, sweep: Sweep) 
   claim is_on_course(c + [last], next, sweep)
 
   ceilings_fall(c.size)
-  prove follows_at(c + [last], c.size, sweep)
-  prove every n in 0..c.size { follows_at(c + [last], n, sweep) }
 }
 
 // Whether the series stopped early or ran to its last term, what it left out is small.
@@ -140,9 +125,7 @@ proof fn tail_is_small(c: [Vector], next: Vector, sweep: Sweep) {
   require is_under(item(c, c.size - 1), 1 << 10), is_under(next, 1 << 10)
   claim is_solution(c, sweep)
 
-  prove follows_at(c, c.size, sweep)
   prove follows_at(c, c.size + 1, sweep)
-  prove every n in c.size + 2..max_terms + 2 { follows_at(c, n, sweep) }
 }
 
 spec fn cross(a: Vector, b: Vector) -> Int { a.x.steps() * b.y.steps() - a.y.steps() * b.x.steps() }
@@ -188,8 +171,6 @@ proof fn dot_is_two_twists(
 
   dot_follows(j, j2, j1, j0, k0, sweep)
   dot_follows(k, k2, k1, k0, j0, sweep)
-  unfold twist(j2, j1, k1, k0, sweep)
-  unfold twist(j1, j0, k2, k1, sweep)
 }
 
 // The recurrence, with both sides multiplied by another coefficient.
@@ -212,7 +193,6 @@ proof fn dot_follows(
     1 << 210,
   )
 
-  unfold follows(n, first, second, third, sweep, 1 << 16)
   x_error = n * third.x.steps() * scale + a * second.y.steps() + s * first.y.steps()
   y_error = n * third.y.steps() * scale - a * second.x.steps() - s * first.x.steps()
   product_is_within(x_error, other.x.steps(), 1 << 112, 1 << 97)
@@ -241,8 +221,6 @@ proof fn pair_cancels(c: [Vector], sweep: Sweep, j: Int, k: Int) {
     pair_slack(),
   )
 
-  unfold flow(c, sweep, j, k)
-  unfold flow(c, sweep, j + 1, k - 1)
   if j + k > 0 {
     (j2, j1, j0) = (item(c, j - 2), item(c, j - 1), item(c, j))
     (k2, k1, k0) = (item(c, k - 2), item(c, k - 1), item(c, k))
@@ -259,18 +237,13 @@ proof fn pair_cancels(c: [Vector], sweep: Sweep, j: Int, k: Int) {
 proof fn nothing_flows_out(c: [Vector], sweep: Sweep, j: Int, k: Int) {
   require c.size <= max_terms, j == 0 or j == max_terms + 2 or k == -1 or k == max_terms + 1
   claim flow(c, sweep, j, k) == 0
-
-  prove twist(item(c, j - 2), item(c, j - 1), item(c, k - 1), item(c, k), sweep) == 0
 }
 
 proof fn outer_row_is_still(c: [Vector], sweep: Sweep, j: Int, count: Int) {
   require c.size <= max_terms, j == 0 or j == max_terms + 2
   claim row_flow(c, sweep, j, count) == 0
 
-  if count > 0 {
-    outer_row_is_still(c, sweep, j, count - 1)
-    nothing_flows_out(c, sweep, j, count - 1)
-  }
+  if count > 0 { outer_row_is_still(c, sweep, j, count - 1) }
 }
 
 spec fn x_total(c: [Vector], count: Int) -> Int {

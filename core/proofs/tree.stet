@@ -47,7 +47,6 @@ proof fn ancestor_is_between(first: Size, leaf: Size, last: Size, level: Int) {
   if level > 0 {
     ancestor_is_between(first, leaf, last, level - 1)
     prove first >> level == (first >> (level - 1)) / 2 by bits
-    prove last >> level == (last >> (level - 1)) / 2 by bits
   }
 }
 

@@ -17,11 +17,7 @@ proof fn factor_never_overshoots(vector: Vector, square: Int, factor: Int) {
 
   // With s for the square, 4 - s (3 - s)^2 is (s - 1)^2 (4 - s), which isn't negative.
   mul_nonnegative((square - scale) * (square - scale), 4 * scale - square)
-  product_grows(2 * factor, 2 * factor, rest, rest)
   mul_monotonic(4 * factor * factor, rest * rest, square)
-  prove square * factor * factor <= 1 << 288
-  product_grows(factor, factor, 2 * scale, 2 * scale)
-  mul_monotonic(exact, (square + 2) * scale, factor * factor)
 }
 
 spec fn is_scaled(after: Fixed, before: Fixed, factor: Int) -> Bool {
@@ -35,7 +31,6 @@ proof fn rounding_adds_little(before: Fixed, factor: Int, after: Fixed) {
 
   claim after.steps() * after.steps() * (1 << 192) <= exact * exact + (1 << 292)
 
-  product_is_within(before.steps(), factor, 2 * scale, 2 * scale)
   product_is_within(after.steps() * scale - exact, after.steps() * scale + exact, scale, 1 << 196)
 }
 
@@ -46,7 +41,6 @@ proof fn rounding_keeps_it_short(before: Vector, factor: Int, after: Vector) {
   claim after.is_short()
 
   rounding_adds_little(before.x, factor, after.x)
-  rounding_adds_little(before.y, factor, after.y)
   prove after.exact_dot(after) <= (1 << 192) + (1 << 102)
 }
 
@@ -61,13 +55,12 @@ pub proof fn turning_keeps_length(vector: Vector, axis: Vector) {
   (along, across) = (vector.exact_dot(axis), vector.exact_dot(axis.left()))
   square = vector.exact_dot(vector)
   dot_is_within(vector, vector, 501_000_000, 501_000_000)
-  dot_is_within(vector, axis, 501_000_000, 2)
-  dot_is_within(vector, axis.left(), 501_000_000, 2)
+
+  // Measuring both ways multiplies the squared length by the axis's own.
   prove along * along + across * across == square * axis.exact_dot(axis)
   mul_monotonic(axis.exact_dot(axis), (1 << 192) + (1 << 102), square)
   squares_are_near(turned.x.steps() * scale, along)
   squares_are_near(turned.y.steps() * scale, across)
-  prove turned.is_hardly_longer_than(vector)
   length_limits_coordinates(turned, 709_000_000)
 }
 
