@@ -1,5 +1,5 @@
 # Where the error bound comes from
-This is an argument by hand. The tests check its conclusions, but it isn't proved.
+This is an argument by hand. The tests check its conclusions, but it isn't proved. README.md says which proofs rest on it.
 
 A *step* is 2^-96, the last bit of a Fixed. A segment is at most 2^12 m long, and its curvature is at most 2^10 per metre.
 

@@ -12,12 +12,14 @@
 4. A curve that's too tight for the number format is refused, and never evaluated badly.
 5. No evaluation sums more than a fixed number of terms.
 6. The same road and obstacle give the same answer, digit for digit, on every machine.
+7. No road, station, obstacle or margin makes a call panic or run forever, as long as memory lasts.
 
 ## Other rules
 - A road needs at least one piece, each piece needs a length above zero, and the whole length has to fit in a `Metres` (about 9 million km).
 - Curvature may jump between pieces, as from a straight into an arc. The heading can't.
 - A start heading may be any angle. Every heading that's returned is from -pi to pi.
 - A road or an obstacle beyond the grid is refused. A curve is judged by rectangles around it, so one that comes within 256 m of the edge may be refused too.
+- A wall that's refused as beyond the grid is named by the end at fault, or by its first end if both are.
 - A negative margin is refused. A margin of zero is allowed.
 - A wall whose two ends are the same point is a pole. A wall that crosses the road is at distance zero.
 - Where several places are equally near, the answer is always the same one, but not always the earliest. At a joint, it may name either piece.
