@@ -128,6 +128,7 @@ pub fn ratio(part: i128, total: i128) -> Fraction {
   claim result >= 0
   claim if part == 0 { result == 0 }
   claim if part == total { result == whole }
+  claim if total < 1 << 64 { 0 <= part * whole - result * total < total }
 
   excess = max(u128.wrap(total).bit_width() - 64, 0)
   Int(((part >> excess) << fraction_bits) / (total >> excess))

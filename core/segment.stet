@@ -4,6 +4,7 @@ import ./bounds { Rectangle }
 import ./fixed { Fixed, Fraction, area, ratio, whole }
 import ./piece { Part }
 import ./series { Series, Sweep, direction_of, max_velocity }
+import ./sizes { is_near }
 import ./units {
   Metres, Point, Radians, from_metres, from_radians, is_length_of, is_wrapped, nanometre, to_metres,
   to_radians, wrap_angle,
@@ -86,11 +87,16 @@ pub fn Segment.new(piece: Size, start: Joint, shape: Part) -> Segment {
   Segment { piece, start, end, length, sweep: shape.sweep, series }
 }
 
+spec fn Segment.nanometres(self) -> Int { (@end.station - @start.station).units }
+
 pub fn Segment.fraction_at(self, station: Metres) -> Fraction {
   proved require @start.station <= station <= @end.station
   claim never panics
   claim if station == @start.station { result == 0 }
   claim if station == @end.station { result == whole }
+
+  // It's the station's share of the segment, rounded down.
+  claim 0 <= (station - @start.station).units * whole - result * @nanometres() < @nanometres()
 
   ratio((station - @start.station).units, (@end.station - @start.station).units)
 }
@@ -99,6 +105,9 @@ pub fn Segment.station_at(self, at: Fraction) -> Metres {
   proved require at >= 0
   claim never panics
   claim @start.station <= result <= @end.station
+
+  // It's that share of the way along, to the nearest nanometre, unless that's all but a tie.
+  claim is_near((result - @start.station).units * whole, at * @nanometres(), whole / 2 + (1 << 30))
 
   @start.station + to_metres(@length.scaled(at))
 }
