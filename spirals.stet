@@ -146,6 +146,8 @@ pub fn Road.new(start: Pose, pieces: [Piece]) -> Road fails Refusal {
     index < pieces.size and total_length(pieces[..=index]) > Int.max_value()
   }
 
+  claim if fails :leaves_grid(index) { index < pieces.size }
+
   check_pieces(pieces)
   if not start.point.is_on_grid() { fail :leaves_grid(0) }
 
@@ -229,8 +231,14 @@ pub fn Road.nearest(self, obstacle: Obstacle) -> Nearest fails QueryError {
 pub fn Road.nearest_on(self, piece: Int, obstacle: Obstacle) -> Nearest fails QueryError {
   claim never panics
   claim terminates
-  claim succeeds == (0 <= piece < @spans.size and obstacle.is_on_grid())
-  claim if fails :off_grid(point) { point == obstacle.stray_end() }
+  claim if not (0 <= piece < @spans.size) {
+    fails :no_such_piece(named) and named == piece
+  } else if not obstacle.is_on_grid() {
+    fails :off_grid(point) and point == obstacle.stray_end()
+  } else {
+    succeeds
+  }
+
   claim if succeeds {
     result.piece == piece and @has_place(result) and @has_measured(obstacle, result)
   }
@@ -252,8 +260,14 @@ pub fn Road.nearest_on(self, piece: Int, obstacle: Obstacle) -> Nearest fails Qu
 pub fn Road.clearance(self, obstacle: Obstacle, margin: Metres) -> Clearance fails QueryError {
   claim never panics
   claim terminates
-  claim fails == (margin < 0 or not obstacle.is_on_grid())
-  claim if fails :off_grid(point) { point == obstacle.stray_end() }
+  claim if margin < 0 {
+    fails :negative_margin
+  } else if not obstacle.is_on_grid() {
+    fails :off_grid(point) and point == obstacle.stray_end()
+  } else {
+    succeeds
+  }
+
   claim if succeeds { Road.nearest(self, obstacle) returned result.nearest }
   claim if succeeds {
     result.is_clear == (result.nearest.distance > margin + @error_bound)
@@ -411,8 +425,8 @@ fn lay(index: Size, piece: Piece, start: Joint, edit segments: List<Segment>) ->
   proved require piece.length > 0 and plans.fits_format(piece)
   proved require (start.station + piece.length).units <= Int.max_value()
   claim never panics
+  claim if fails { fails :leaves_grid(named) and named == index }
   claim if succeeds { leads_to(segments, result) }
-
   claim if succeeds { result.station == start.station + piece.length }
   claim if succeeds { extends(segments, old segments, index, start, result) }
 
