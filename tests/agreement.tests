@@ -2,7 +2,7 @@
 
 import random { Rng }
 import spirals { Bend, Metres, Obstacle, Piece, Point, Pose, Radians, Road }
-import ./plain { PlainRoad, Spot }
+import ./plain { Place, PlainRoad, Spot }
 
 data Pair { road: Road, model: PlainRoad }
 
@@ -51,12 +51,20 @@ fn Pair.check_nearest(self, obstacle: Obstacle) {
   (distance, bound) = (F64(nearest.distance), F64(@road.error_bound))
 
   // The answer is a real place on the road, and that far from the obstacle.
-  spot = @model.at(F64(nearest.station)).spot
+  Place { spot, heading, .. } = @model.at(F64(nearest.station))
   expect spot.distance(Spot.from_point(nearest.pose.point)) <= bound
   expect (spot.distance_from(obstacle) - distance).abs() <= bound
   obstacle_spot = Spot.from_point(nearest.obstacle_point)
   expect obstacle_spot.distance_from(obstacle) <= bound
   expect (obstacle_spot.distance(spot) - distance).abs() <= bound
+
+  // The side is the one that a driver there would see it on.
+  leftward = (obstacle_spot.y - spot.y) * heading.cos() - (obstacle_spot.x - spot.x) * heading.sin()
+  expect match nearest.side {
+    :left => leftward > -bound
+    :right => leftward < bound
+    :in_line => leftward.abs() <= bound
+  }
 
   // Nowhere else is nearer.
   expect distance <= @model.least(other => other.distance_from(obstacle)) + bound
