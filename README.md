@@ -29,11 +29,12 @@ That prints `3.328747324 m away, clear: false`. demo/main.stet is a longer examp
 | `road.nearest_on(piece, obstacle)` | The same for one piece, counted from 0. |
 | `road.clearance(obstacle, margin)` | The closest approach, and whether its distance exceeds the margin plus the error bound. |
 | `road.spans`, `road.length` | Where each piece starts and ends, and the whole length. |
-| `road.error_bound` | The most that a position or a distance can be wrong by. It's 2 nm for any real road. |
+| `road.error_bound` | The most that a distance, or the position at a station, can be wrong by. It's 2 nm for any real road. |
 
 - Lengths are `Metres`, exact decimals with nine places. `Metres.read(text)` reads one from a survey file.
 - Headings are `Radians`, anticlockwise from the x axis. They aren't compass bearings.
 - Distances are from the line that the pieces describe. **Your margin has to cover the load's half-width and swing, the obstacle's thickness, and the survey's own error.**
+- The error bound doesn't cover *where* a closest approach is. Any place whose distance is within the bound of the least may be given. Where a wall just touches a bend of 1 km radius, that can be most of a millimetre along the road.
 - A curve is too tight if a radius is under 1 mm, or under 1/9,000 of the piece's length. Coordinates run to 250,000 km each way.
 
 ## What's proved

@@ -60,6 +60,7 @@ fn brief(length: Metres) -> Text { length.text().without_trailing_zeros() }
 pub data Span { start_station: Metres, end_station: Metres, start: Pose, end: Pose }
 
 // Where a road comes closest to an obstacle. The distance is from `pose` to `obstacle_point`.
+// The error bound covers the distance, but not how far along the road the true closest place is.
 pub data Nearest {
   piece: Size,
   station: Metres,
@@ -90,7 +91,7 @@ pub type Road {
   pub readonly spans: List<Span>,
   pub readonly length: Metres,
 
-  // No position or distance that this road returns is further than this from the true one. It's
+  // Neither the position at a station nor a distance is further than this from the true one. It's
   // 2 nm, unless the road is absurdly long. It covers the arithmetic, and not the survey.
   pub readonly error_bound: Metres,
   segments: List<Segment>,
