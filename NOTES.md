@@ -1,7 +1,7 @@
 # Notes
 
 ## Open questions
-- **How tight is too tight?** SPEC.md gives no number. A curve is refused if its radius is under 1 mm, where the smallest step along the road turns the heading by over a microradian. It's also refused if it's over 9,000 times as long as its tightest radius, since that many radians is about all that an angle can hold.
+- **How tight is too tight?** SPEC.md gives no number. A curve is refused if its radius is under 1 mm, where the smallest step along the road turns the heading by over a microradian. It's also refused if it's over 9,000 times as long as its tightest radius, since that many radians is about all that an angle can hold. Memory grows with how far a road turns, and has no cap: 30 of the tightest arcs, 270 m in all, take 1 GB. No real road comes near that, but a service that takes roads from strangers would want a lower limit.
 - **Should the error bound cover where the closest approach is?** It covers only how close it is. Beside a bend of 800 m radius, the station given for a wall can be 7 nm from the true one, and on a bend of 1 km that a wall just touches, 0.6 mm. More Newton steps could narrow that, but would change the digits of old reports, and no bound could hold for a wall that's all but parallel to a straight.
 - **What is a clearance measured from?** From the line that the pieces describe, seen from above. The margin has to cover the load's half-width, its swing in bends, and the obstacle's own thickness.
 - **Which way do headings run?** Anticlockwise from the x axis, in radians, as in mathematics. They aren't compass bearings.

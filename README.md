@@ -43,19 +43,19 @@ That prints `3.328747324 m away, clear: false`. demo/main.stet is a longer examp
 **The road is laid as it was asked for.**
 - It starts at station 0 on the given pose, with the heading brought within -pi to pi. Each span is exactly as long as its piece, and the last ends at the road's length.
 - Each piece begins on exactly the coordinates, heading and station where the previous one ends, both in `spans` and in the 128-bit numbers beneath, and the two agree. Each series meets its two ends to the last bit.
-- `pose_at` answers for just the stations on the road, and sums the series that covers the station. At a joint, it gives exactly the spans' own pose.
-- That a piece bends as its radii say is only tested.
+- `pose_at` answers for just the stations on the road, and sums the series that covers the station, at the right share of its length. At a joint, it gives exactly the spans' own pose.
+- That the road runs the way its headings point, and that a piece bends as its radii say, are only tested.
 
 **A search skips nothing that its bounds leave open.** It has two bounds on how near a stretch of road can be: a rectangle around the stretch, and a parabola under its squared distance. *That those two are never too high is only tested,* and all that's said here of nearer places rests on it.
-- The piece, station, pose and distance that are returned all belong to one place on the road. `nearest_on` keeps to its piece.
+- The piece, station, pose and distance that are returned all belong to one place on the road. `nearest_on` keeps to its piece. Measuring the distance from that place to the obstacle is only tested.
 - A bound puts every place that it was asked about at least as far away, less a nanometre. A stretch that's too short to halve, at under 10^-15 m, is judged by one of its ends.
 - An obstacle is called clear exactly when that distance exceeds the margin plus the error bound. A bound then puts every place on the road at least that far away.
 
 **The error bound** is exactly the one that [ACCURACY.md](ACCURACY.md) works out, including the drift along the road. That it's enough is argued there by hand, and tested.
 
 **Refusals.**
-- No road is built from a piece that's too tight, and no other piece is refused as too tight. A road that's refused for having no pieces, a piece of no length or too great a length really has that fault. That a road which stays on the grid is accepted is only tested.
-- A question is refused just when its obstacle is off the grid, its piece doesn't exist or its margin is negative. The point that's named is the first end that's off the grid.
+- No road is built from a piece that's too tight, and no other piece is refused as too tight. A road that's refused for having no pieces, a piece of no length or too great a length really has that fault. Which roads are refused for leaving the grid is only tested, and a curve within 256 m of its edge may be.
+- A question is refused just when its obstacle is off the grid, its piece doesn't exist or its margin is negative, and the reason that's given is a true one. The point that's named is the first end that's off the grid.
 
 **Arithmetic.** No series has more than 32 terms to sum. A search makes several evaluations, and their number has no proved limit. Each fixed-point product and square root is the exact one, rounded down.
 
@@ -67,4 +67,4 @@ That prints `3.328747324 m away, clear: false`. demo/main.stet is a longer examp
 `stet test --scripts` also checks those digits in optimized, Wasm and JavaScript builds, and builds a road of 9 million km, which takes 3 GB.
 
 ## Speed
-bench/main.stet times a route of 1,000 km and 10,000 pieces. On one core of a Xeon, building it takes about 60 ms, a pose 0.3 µs, a pole 4 µs and a wall 13 µs. A wall that's many kilometres long takes time in proportion to the road beside it. Build it with `stet build bench/main.stet -o tmp/bench`.
+bench/main.stet times a route of 1,000 km and 10,000 pieces. On one core of a Xeon, building it takes about 60 ms, a pose 0.3 µs, a pole 4 µs and a wall 13 µs. A wall that's many kilometres long takes time in proportion to the road in and around the rectangle that it's the diagonal of, which is up to 40 ms on that route. Build it with `stet build bench/main.stet -o tmp/bench`.
