@@ -4,10 +4,11 @@
 
 pub module
 
-part proofs/layout, proofs/ties
+part runs, proofs/layout, proofs/ties
 
 import ./core/bounds { Tree }
 import ./core/fixed
+import ./core/load as loads
 import ./core/piece as plans
 import ./core/search
 import ./core/segment as laid { Joint, Segment }
