@@ -4,3 +4,60 @@ part of spirals
 
 pub type Load = loads.Load
 pub type BadDimension = loads.BadDimension
+
+// Why a load can't follow a road. The number is the index of a piece.
+pub type RunRefusal = cannot_steer(Size) | too_short
+
+RunRefusal is Shown {
+  fn text(self) -> Text {
+    match self {
+      :cannot_steer(index) => "the load can't steer piece {index}: a radius has to be at least "
+        + "three fifths of the bogie spacing"
+      :too_short => "the road is too short for both of the load's bogies"
+    }
+  }
+}
+
+// A load's journey from one end of a road to the other. It borrows the road.
+pub type Run {
+  // The front bogie's station when the rear one is at the road's start, rounded up to a nanometre.
+  pub readonly first_station: Metres,
+
+  // The front bogie's station at the road's end.
+  pub readonly last_station: Metres,
+  course: Course,
+}
+  claim @first_station == @course.first_station and @last_station == @course.last_station
+
+pub fn Run.new(road: Road, load: Load) -> Run fails RunRefusal {
+  from road
+  claim never panics
+  claim terminates
+  claim if road.pieces.any(piece => load.is_defeated_by(piece)) {
+    fails :cannot_steer(index)
+      and index < road.pieces.size
+      and load.is_defeated_by(road.pieces[index])
+      and every earlier in 0..index { not load.is_defeated_by(road.pieces[earlier]) }
+  } else if road.length < load.spacing {
+    fails :too_short
+  } else if road.length.units * 5 >= load.spacing.units * 6 {
+    succeeds
+  } else {
+    succeeds or fails :too_short
+  }
+
+  claim if succeeds {
+    result.course.load == load and result.course.segments == road.segments
+  }
+
+  claim if succeeds {
+    load.spacing <= result.first_station <= result.last_station == road.length
+  }
+
+  if road.pieces.find_where(piece => not load.can_steer(piece)) is some(index) {
+    fail :cannot_steer(index)
+  }
+
+  course = Course.new(road.segments, road.length, load) else fail :too_short
+  Run { first_station: course.first_station, last_station: course.last_station, course }
+}

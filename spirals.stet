@@ -7,6 +7,7 @@ pub module
 part runs, proofs/layout, proofs/ties
 
 import ./core/bounds { Tree }
+import ./core/course { Course }
 import ./core/fixed
 import ./core/load as loads
 import ./core/piece as plans
@@ -95,6 +96,7 @@ pub type Road {
   // Neither the position at a station nor a distance is further than this from the true one. It's
   // 2 nm, unless the road is absurdly long. It covers the arithmetic, and not the survey.
   pub readonly error_bound: Metres,
+  pieces: List<Piece>,
   segments: List<Segment>,
   tree: Tree,
 
@@ -117,6 +119,12 @@ pub type Road {
   claim are_shared_out(@segments, @spans, @firsts)
   claim search.has_outlines(@tree, @segments)
 
+  // It keeps the pieces that it was laid from.
+  claim @pieces.size == @spans.size
+  claim every i, piece in @pieces {
+    plans.fits_format(piece) and @spans[i].end_station == @spans[i].start_station + piece.length
+  }
+
 // ACCURACY.md puts the drift of n segments over L metres under (n + 1) (L + 1) 2^-82 m. The bound
 // is the next whole nanometre above that, and one more for the answer itself.
 spec fn just_covers_drift(bound: Metres, length: Metres, segment_count: Int) -> Bool {
@@ -131,7 +139,7 @@ spec fn total_length(pieces: [Piece]) -> Int { pieces.sum(piece => piece.length.
 pub fn Road.new(start: Pose, pieces: [Piece]) -> Road fails Refusal {
   claim never panics
   claim terminates
-  claim if succeeds { result.spans.size == pieces.size }
+  claim if succeeds { result.spans.size == pieces.size and result.pieces == pieces }
   claim if succeeds { result.spans[0].start == start.wrapped() }
   claim if succeeds {
     every i, span in result.spans { span.end_station == span.start_station + pieces[i].length }
@@ -182,7 +190,15 @@ pub fn Road.new(start: Pose, pieces: [Piece]) -> Road fails Refusal {
 
   tree = Tree.new(segments.map(segment => segment.outline()))
   error_bound = error_bound_of(joint.station, segments.size)
-  Road { spans, length: joint.station, error_bound, segments, tree, firsts: proof_only(firsts) }
+  Road {
+    spans,
+    length: joint.station,
+    error_bound,
+    pieces,
+    segments,
+    tree,
+    firsts: proof_only(firsts),
+  }
 }
 
 // The position and heading at a station, or none if that's beyond either end of the road. The

@@ -1,5 +1,6 @@
-// A long load's dimensions.
+// A long load's dimensions, and the bends that it can take.
 
+import ./piece { Bend, Piece }
 import ./units { Metres }
 
 // Seen from above, the body is a rectangle on the axis through two bogies, which are `spacing`
@@ -57,3 +58,27 @@ pub fn Load.new(
   if not (0 <= rear_overhang <= 200) { fail :rear_overhang }
   Load { width, spacing, front_overhang, rear_overhang }
 }
+
+// The limit on a radius as README.md gives it, for claims.
+pub spec fn Load.is_defeated_by(self, piece: Piece) -> Bool {
+  is_under_three_fifths(piece.start, @spacing) or is_under_three_fifths(piece.end, @spacing)
+}
+
+spec fn is_under_three_fifths(bend: Bend, spacing: Metres) -> Bool {
+  bend is :left(radius) | :right(radius) and 5 * radius.units < 3 * spacing.units
+}
+
+pub fn Load.can_steer(self, piece: Piece) -> Bool {
+  claim never panics
+  claim result == not @is_defeated_by(piece)
+
+  least_radius = (@spacing * 3).div(5, :up)
+  [piece.start, piece.end].all(bend => match bend {
+    :straight => true
+    :left(radius) | :right(radius) => radius >= least_radius
+  })
+}
+
+// On a road that the load can steer, the bogies are less than this far apart along the road. Up to
+// here, the straight line between two places grows with the road between them.
+pub fn Load.longest_arc(self) -> Metres { (@spacing * 6).div(5, :up) }
