@@ -18,6 +18,18 @@ RunRefusal is Shown {
   }
 }
 
+// Where a load stands. The heading is its axis's, from -pi to pi, and the corners are named as the
+// driver sees them.
+pub data Placing {
+  front_station: Metres,
+  rear_station: Metres,
+  heading: Radians,
+  front_left: Point,
+  front_right: Point,
+  rear_left: Point,
+  rear_right: Point,
+}
+
 // A load's journey from one end of a road to the other. It borrows the road.
 pub type Run {
   // The front bogie's station when the rear one is at the road's start, rounded up to a nanometre.
@@ -60,4 +72,33 @@ pub fn Run.new(road: Road, load: Load) -> Run fails RunRefusal {
 
   course = Course.new(road.segments, road.length, load) else fail :too_short
   Run { first_station: course.first_station, last_station: course.last_station, course }
+}
+
+// Where the load stands when its front bogie is at a station, or none if that's outside the run.
+pub fn Run.placing_at(self, front_station: Metres) -> Placing? {
+  claim never panics
+  claim terminates
+  claim (result is not none) == (@first_station <= front_station <= @last_station)
+  claim if result is some(placing) {
+    placing.front_station == front_station and 0 <= placing.rear_station <= front_station
+  }
+
+  if not (@first_station <= front_station <= @last_station) { return none }
+  @placing_of(@course.body_at(front_station))
+}
+
+fn Run.placing_of(self, body: Body) -> Placing {
+  proved require body.is_sound() and @course.has(body.front_station)
+  claim never panics
+
+  corners = body.corners()
+  Placing {
+    front_station: body.front_station,
+    rear_station: body.rear_station,
+    heading: units.to_radians(@course.heading_of(body)),
+    front_left: corners[0].to_point(),
+    front_right: corners[1].to_point(),
+    rear_left: corners[2].to_point(),
+    rear_right: corners[3].to_point(),
+  }
 }

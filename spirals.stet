@@ -6,6 +6,7 @@ pub module
 
 part runs, proofs/layout, proofs/ties
 
+import ./core/body { Body }
 import ./core/bounds { Tree }
 import ./core/course { Course }
 import ./core/fixed

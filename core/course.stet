@@ -1,10 +1,12 @@
 // Where a load's bogies stand on a road that it can steer. ACCURACY.md shows that there's just one
 // place for the rear bogie, and that it moves forwards with the front one.
 
-import ./fixed { Area, Fixed, area }
+import ./body { Body, Shape }
+import ./fixed { Area, Fixed, Fraction, area, ratio, whole }
 import ./load { Load }
 import ./segment { Segment }
-import ./units { Metres, from_metres, nanometre }
+import ./series { max_velocity }
+import ./units { Metres, from_metres, is_wrapped, nanometre }
 import ./vector { Vector, dot_is_within }
 
 // The stations are the front bogie's, at each end of the run.
@@ -13,6 +15,7 @@ pub type Course {
   pub readonly load: Load,
   pub readonly first_station: Metres,
   pub readonly last_station: Metres,
+  pub readonly shape: Shape,
 }
   claim covers(@segments, @last_station) and @load.spacing <= @first_station <= @last_station
 
@@ -44,7 +47,96 @@ pub fn Course.new(segments: [Segment], length: Metres, load: Load) -> Course? {
     if has_room(segments, load, middle) { first_station = middle } else { early = middle }
   }
 
-  Course { segments, load, first_station, last_station: length }
+  Course { segments, load, first_station, last_station: length, shape: Shape.new(load) }
+}
+
+pub spec fn Course.has(self, station: Metres) -> Bool { @first_station <= station <= @last_station }
+
+// The body, when the front bogie is at this station.
+pub fn Course.body_at(self, station: Metres) -> Body {
+  proved require @has(station)
+  claim never panics
+  claim terminates
+  claim result.is_sound() and result.front_station == station and result.shape == @shape
+
+  front = position_at(@segments, station)
+  spacing = from_metres(@load.spacing)
+  Rear { station: rear_station, chord } = @rear_of(station, front, spacing)
+  axis = Vector { x: chord.x.share_of(spacing), y: chord.y.share_of(spacing) }.nearer_unit()
+  Body { shape: @shape, front_station: station, rear_station, front, axis }
+}
+
+pub fn Course.heading_of(self, body: Body) -> Fixed {
+  proved require body.is_sound() and @has(body.front_station)
+  claim never panics
+  claim is_wrapped(result)
+
+  // A segment turns by half a radian at most, and the axis is within a radian of the road.
+  body.heading(segment_at(@segments, body.front_station).start.heading)
+}
+
+// The chord runs from the rear bogie to the front one.
+data Rear { station: Metres, chord: Vector }
+
+// Closes in on the rear bogie, between a place that's too far back and one that isn't.
+fn Course.rear_of(self, station: Metres, front: Vector, spacing: Fixed) -> Rear {
+  proved require @has(station) and front.is_near_grid() and spacing > 0 and spacing.is_within(200)
+  claim never panics
+  claim terminates
+  claim 0 <= result.station <= station and is_within_spacing(result.chord, spacing)
+
+  // Further back than this, a road that loops may come within the spacing again.
+  earliest = station - @load.longest_arc()
+  segment = @segments[
+    @segments.partition_point(each => {
+      each.end.station <= earliest
+        or (each.end.station < station
+          and not is_within_spacing(front.minus(each.end.position), spacing))
+    })
+  ]
+
+  var far = segment.fraction_near(earliest), near = segment.fraction_near(station)
+  var chord = if segment.end.station < station {
+    front.minus(segment.end.position)
+  } else {
+    Vector {}
+  }
+
+  var at = segment.fraction_near(station - @load.spacing)
+  while near - far > 1 and shortfall(chord, spacing) > allowance(spacing) {
+    invariant is_within_spacing(chord, spacing)
+    decreases near - far
+
+    if not (far < at < near) { at = far + (near - far) / 2 }
+    (position, velocity) = segment.motion_at(at)
+    tried = front.minus(position)
+    if is_within_spacing(tried, spacing) { (near, chord) = (at, tried) } else { far = at }
+    at = newton_step(at, tried, velocity, spacing)
+  }
+
+  Rear { station: segment.station_at(near), chord }
+}
+
+// Aims for the middle of the allowance. If that's off the segment, it stays where it is.
+fn newton_step(at: Fraction, chord: Vector, velocity: Vector, spacing: Fixed) -> Fraction {
+  proved require at >= 0 and spacing.is_within(200)
+  proved require chord.is_within(500_400_000) and velocity.is_within(max_velocity)
+  claim never panics
+
+  proof dot_is_within(chord, velocity, 500_400_000, max_velocity)
+  slope = chord.dot(velocity) * 2
+  miss = shortfall(chord, spacing) - allowance(spacing) / 2
+  if miss.abs() >= slope { return at }
+
+  step = ratio(i128(miss.abs()), i128(slope))
+  if miss > 0 { at - step } else if step <= whole - at { at + step } else { at }
+}
+
+fn is_within_spacing(chord: Vector, spacing: Fixed) -> Bool {
+  proved require chord.is_within(500_400_000) and spacing.is_within(200)
+  claim never panics
+
+  chord.x.abs() <= spacing and chord.y.abs() <= spacing and shortfall(chord, spacing) >= 0
 }
 
 // Whether the rear bogie is on the road when the front one is at this station.
@@ -54,15 +146,23 @@ fn has_room(segments: [Segment], load: Load, station: Metres) -> Bool {
 
   if station >= load.longest_arc() { return true }
 
-  segment = segment_at(segments, station)
-  front = segment.position_at(segment.fraction_at(station))
+  chord = position_at(segments, station).minus(segments[0].start.position)
   spacing = from_metres(load.spacing)
-  shortfall(front.minus(segments[0].start.position), spacing) <= allowance(spacing)
+  shortfall(chord, spacing) <= allowance(spacing)
 }
 
 spec fn reaches(segments: [Segment], station: Metres) -> Bool {
   covers(segments, segments[segments.size - 1].end.station)
     and 0 <= station <= segments[segments.size - 1].end.station
+}
+
+fn position_at(segments: [Segment], station: Metres) -> Vector {
+  proved require reaches(segments, station)
+  claim never panics
+  claim result.is_within(250_170_000)
+
+  segment = segment_at(segments, station)
+  segment.position_at(segment.fraction_at(station))
 }
 
 fn segment_at(segments: [Segment], station: Metres) -> read Segment {

@@ -101,6 +101,14 @@ pub fn Segment.fraction_at(self, station: Metres) -> Fraction {
   ratio((station - @start.station).units, (@end.station - @start.station).units)
 }
 
+// The same for any station. One that's beyond the segment gives the nearer end.
+pub fn Segment.fraction_near(self, station: Metres) -> Fraction {
+  claim never panics
+  claim result >= 0
+
+  @fraction_at(station.clamp(@start.station, @end.station))
+}
+
 pub fn Segment.station_at(self, at: Fraction) -> Metres {
   proved require at >= 0
   claim never panics
@@ -174,7 +182,7 @@ pub fn Segment.is_on_grid(self) -> Bool {
 
 pub fn Segment.position_at(self, at: Fraction) -> Vector {
   claim never panics
-  claim result.is_near_grid()
+  claim result.is_within(250_170_000)
 
   // The curve meets its joints to the last bit.
   claim if at == 0 { result == @start.position }

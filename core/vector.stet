@@ -125,7 +125,8 @@ pub fn Vector.unit(self) -> Vector {
   unit
 }
 
-fn Vector.nearer_unit(self) -> Vector {
+// One of Newton's steps towards a length of 1, which about squares the error.
+pub fn Vector.nearer_unit(self) -> Vector {
   proved require @is_within(1) or @is_short()
   claim never panics
   claim result.is_short()

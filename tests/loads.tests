@@ -1,6 +1,8 @@
 // Worked cases for a long load, as a caller sees it.
 
-import spirals { BadDimension, Load, Metres, Piece, Point, Pose, Radians, Road, Run, RunRefusal }
+import spirals {
+  BadDimension, Load, Metres, Piece, Placing, Point, Pose, Radians, Road, Run, RunRefusal,
+}
 
 fn point(x: Metres, y: Metres) -> Point { Point { x, y } }
 
@@ -80,3 +82,42 @@ test "a straight as long as the spacing has one place, whichever way it points" 
 
 expect "{RunRefusal.cannot_steer(1)}"
   == "the load can't steer piece 1: a radius has to be at least three fifths of the bogie spacing"
+
+fn placing_on(pieces: [Piece], front_station: Metres, heading: Radians = 0) -> Placing? {
+  road = road_of(pieces, heading)
+  Run.new(road, girder()).placing_at(front_station)
+}
+
+test "a load on a straight" {
+  expect placing_on(straight, 100) == Placing {
+    front_station: 100,
+    rear_station: 60,
+    heading: 0,
+    front_left: point(105, 1.5),
+    front_right: point(105, -1.5),
+    rear_left: point(50, 1.5),
+    rear_right: point(50, -1.5),
+  }
+
+  expect placing_on(straight, 40)?.rear_station == 0
+  expect placing_on(straight, 200)?.rear_station == 160
+  expect placing_on(straight, each(39.9, 39.999999999, 200.000000001, 200.1)) is none
+}
+
+test "on a straight, the axis has the road's heading" {
+  heading: Radians = each(0.5, -2, 3.141592653589793, -3.141592653589793)
+  expect placing_on(straight, 123.456, heading)?.heading == heading
+}
+
+// The digits are mpmath's.
+test "a load on an arc" {
+  placing = try placing_on(arc, 100)
+  expect placing.rear_station == 58.848315393 and placing.heading == 1.588483153932512
+  expect placing.rear_right == point(47.848931980, 20.841691077)
+  expect placing_on(arc, each(41, 41.151684606)) is none
+  expect placing_on(arc, 41.151684607)?.rear_station == 0
+}
+
+test "on a ramp, the rear bogie is at the nearest station that's the spacing away" {
+  expect placing_on(ramp, 300)?.rear_station == 252.7146824
+}
