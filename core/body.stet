@@ -6,7 +6,7 @@ import ./fixed { Fixed }
 import ./load { Load }
 import ./series { direction_of }
 import ./units { Metres, from_metres, is_wrapped, wrap_angle }
-import ./vector { Vector, dot_is_within, turning_keeps_length }
+import ./vector { Vector, dot_is_within, length_limits_coordinates }
 
 // How far the body reaches from the front bogie.
 pub type Shape {
@@ -27,6 +27,16 @@ pub fn Shape.new(load: Load) -> Shape {
   }
 }
 
+// Front left, front right, rear left and rear right, in the body's own axes.
+pub fn Shape.corners(self) -> [Vector; 4] {
+  [
+    Vector { x: @ahead, y: @half_width },
+    Vector { x: @ahead, y: -@half_width },
+    Vector { x: -@behind, y: @half_width },
+    Vector { x: -@behind, y: -@half_width },
+  ]
+}
+
 // `front` is where the front bogie is, and `axis` is the unit vector towards it from the rear one.
 pub data Body {
   shape: Shape,
@@ -40,19 +50,25 @@ pub spec fn Body.is_sound(self) -> Bool {
   0 <= @rear_station <= @front_station and @front.is_within(250_170_000) and @axis.is_short()
 }
 
-// Front left, front right, rear left and rear right.
+// On the grid, in the same order as the shape's.
 pub fn Body.corners(self) -> [Vector; 4] {
   proved require @is_sound()
   claim never panics
   claim every corner in result { corner.is_near_grid() }
 
+  corners = @shape.corners()
+  [@on_ground(corners[0]), @on_ground(corners[1]), @on_ground(corners[2]), @on_ground(corners[3])]
+}
+
+// The body is solid, so a position that it covers is its own nearest point.
+pub fn Body.nearest_to(self, position: Vector) -> Vector {
+  proved require @is_sound() and position.is_on_grid()
+  claim never panics
+  claim result.is_near_grid()
+
   Shape { ahead, behind, half_width } = @shape
-  [
-    @on_ground(Vector { x: ahead, y: half_width }),
-    @on_ground(Vector { x: ahead, y: -half_width }),
-    @on_ground(Vector { x: -behind, y: half_width }),
-    @on_ground(Vector { x: -behind, y: -half_width }),
-  ]
+  Vector { x, y } = @in_own_axes(position)
+  @on_ground(Vector { x: min(max(x, -behind), ahead), y: min(max(y, -half_width), half_width) })
 }
 
 // The axis's heading, given a guess that's within 1.5 radians of it. Adding the sine of the error
@@ -72,11 +88,22 @@ pub fn Body.heading(self, guess: Fixed) -> Fixed {
   heading
 }
 
+pub fn Body.in_own_axes(self, position: Vector) -> Vector {
+  proved require @is_sound() and position.is_on_grid()
+  claim never panics
+  claim result.is_within(709_000_000)
+
+  position.minus(@front).in_axes(@axis)
+}
+
 // From the body's own axes to the grid's.
-fn Body.on_ground(self, point: Vector) -> Vector {
-  proved require @is_sound() and point.is_within(400)
+pub fn Body.on_ground(self, point: Vector) -> Vector {
+  proved require @is_sound() and point.is_within(2_000)
   claim never panics
   claim result.is_near_grid()
 
-  @front.plus(@axis.times(point.x)).plus(@axis.left().times(point.y))
+  proof dot_is_within(point, point, 2_000, 2_000)
+  offset = point.out_of_axes(@axis)
+  proof length_limits_coordinates(offset, 3_000)
+  @front.plus(offset)
 }

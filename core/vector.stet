@@ -107,6 +107,25 @@ pub fn Vector.along(self, axis: Vector) -> Fixed {
   @x.times(axis.x) + @y.times(axis.y)
 }
 
+// The same vector, in axes whose x runs along a unit vector.
+pub fn Vector.in_axes(self, axis: Vector) -> Vector {
+  proved require @is_within(501_000_000) and axis.is_short()
+  claim never panics
+  claim result.is_hardly_longer_than(self) and result.is_within(709_000_000)
+
+  proof turning_keeps_length(self, axis)
+  Vector { x: @along(axis), y: @along(axis.left()) }
+}
+
+// Undoes `in_axes`.
+pub fn Vector.out_of_axes(self, axis: Vector) -> Vector {
+  proved require @is_within(501_000_000) and axis.is_short()
+  claim never panics
+  claim result.is_hardly_longer_than(self)
+
+  @in_axes(Vector { x: axis.x, y: -axis.y })
+}
+
 pub fn Vector.unit(self) -> Vector {
   require self != Vector {}
   proved require @is_within(501_000_000)
