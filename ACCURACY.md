@@ -33,3 +33,26 @@ That holds for a pole, and for a wall while one end of it stays the nearest poin
 Squared distances are in steps of 2^-68 m^2. The search allows 16 of those for a tie, and rounding in the lower bound comes to under 16 more. That matters most at a distance of zero, where it's 0.33 nm. The square root loses under 0.06 nm, and rounding it at most 0.5 nm, which makes 0.89 nm.
 
 The bound is on the distance, and not on where the nearest point is. From the centre of an arc, every station of the arc is as near as any other.
+
+## Where a load's bogies stand
+Let B be the spacing. The curvature under the load is at most K in size, where K B <= 5/3, and its least and greatest values differ by D.
+
+Walk along the road from either bogie. Let c be the length of the chord so far, p the angle from the chord to the road, and k the curvature. Then c' = cos p and p' = k - sin p / c, so
+
+    (c sin p)' = k c c'
+
+While c grows, 2 sin p / c is therefore a weighted mean of the curvatures that were passed, and |sin p| <= K c / 2. So c grows for at least 2 / K >= 1.2 B of road, and reaches B within 1.2 B asin(5/6), which is under 1.19 B. The rear bogie is the only place within 1.2 B behind the front one whose chord is B. At both bogies, the road is within asin(5/6) of the axis, and the cosine of that is over 0.55.
+
+## How a load sways
+Derivatives here are by the front station. Let a be the angle from the axis to the road at the front bogie, and b the angle from the road to the axis at the rear one. The rear station's derivative is v = cos a / cos b, and the axis turns at
+
+    w = sin(a + b) / (B cos b),  so that |w| <= 1.41 K
+
+Both 2 sin a / B and 2 sin b / B are means of the curvature, so they differ by at most D. Then w is within 1.64 D of the first, and w / v is within 1.64 D of the second. As a' = k - w at the front, and b' = w - k v at the rear:
+
+    |a'| <= 2.64 D        |b'| <= 2.64 D v        B w' = a' cos(a + b) / cos b + b' cos a / cos^2 b        |w'| <= 21 D / B
+
+That holds where the curvature jumps too. Over a stretch of length h, let `turn` be K h, and `wobble` be 3 D h^2 / B. Something whose acceleration is at most M strays from a steady straight line by at most M h^2 / 8.
+
+- **Seen from the ground,** a point of the body that's r from the front bogie has M <= K + (|w'| + w^2) r. It strays by at most `turn` h / 8 + (`wobble` + `turn`^2 / 4) r.
+- **Seen from the body,** a point q on the ground has M <= |a'| + |w'| |q| + |w| |q'|. If it ends up m from where it began, |q'| <= m / h + M h / 2. With `turn` <= 1/2, it strays by at most 1.5 `wobble` (|q| + h + B) + `turn` m / 3, where q is its first place. That's zero at the centre of an arc.

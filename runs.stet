@@ -70,7 +70,11 @@ pub fn Run.new(road: Road, load: Load) -> Run fails RunRefusal {
     fail :cannot_steer(index)
   }
 
-  course = Course.new(road.segments, road.length, load) else fail :too_short
+  stages = List.filled_by(road.pieces.size, index => {
+    Stage.new(road.pieces[index], road.spans[index].start_station, road.spans[index].end_station)
+  })
+
+  course = Course.new(road.segments, stages, road.length, load) else fail :too_short
   Run { first_station: course.first_station, last_station: course.last_station, course }
 }
 

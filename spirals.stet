@@ -12,6 +12,7 @@ import ./core/course { Course }
 import ./core/fixed
 import ./core/load as loads
 import ./core/piece as plans
+import ./core/profile { Stage }
 import ./core/search
 import ./core/segment as laid { Joint, Segment }
 import ./core/series

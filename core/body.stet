@@ -27,6 +27,9 @@ pub fn Shape.new(load: Load) -> Shape {
   }
 }
 
+// No part of the body is further than this from the front bogie.
+pub fn Shape.reach(self) -> Fixed { max(@ahead, @behind) + @half_width }
+
 // Front left, front right, rear left and rear right, in the body's own axes.
 pub fn Shape.corners(self) -> [Vector; 4] {
   [

@@ -4,8 +4,10 @@
 import ./body { Body, Shape }
 import ./fixed { Area, Fixed, Fraction, area, ratio, whole }
 import ./load { Load }
+import ./profile { Stage, curvatures_between }
 import ./segment { Segment }
 import ./series { max_velocity }
+import ./sway { Sway }
 import ./units { Metres, from_metres, is_wrapped, nanometre }
 import ./vector { Vector, dot_is_within }
 
@@ -16,7 +18,9 @@ pub type Course {
   pub readonly first_station: Metres,
   pub readonly last_station: Metres,
   pub readonly shape: Shape,
+  stages: List<Stage>,
 }
+  claim @stages.size > 0
   claim covers(@segments, @last_station) and @load.spacing <= @first_station <= @last_station
 
 // Whether the segments run without a gap from station 0 to this one.
@@ -28,8 +32,13 @@ pub spec fn covers(segments: [Segment], length: Metres) -> Bool {
 }
 
 // Returns none if the road has no place for both bogies.
-pub fn Course.new(segments: [Segment], length: Metres, load: Load) -> Course? {
-  proved require covers(segments, length)
+pub fn Course.new(
+  segments: [Segment],
+  take stages: List<Stage>,
+  length: Metres,
+  load: Load,
+) -> Course? {
+  proved require covers(segments, length) and stages.size > 0
   claim never panics
   claim terminates
   claim if length.units * 5 >= load.spacing.units * 6 { result is not none }
@@ -47,7 +56,7 @@ pub fn Course.new(segments: [Segment], length: Metres, load: Load) -> Course? {
     if has_room(segments, load, middle) { first_station = middle } else { early = middle }
   }
 
-  Course { segments, load, first_station, last_station: length, shape: Shape.new(load) }
+  Course { segments, load, first_station, last_station: length, shape: Shape.new(load), stages }
 }
 
 pub spec fn Course.has(self, station: Metres) -> Bool { @first_station <= station <= @last_station }
@@ -73,6 +82,21 @@ pub fn Course.heading_of(self, body: Body) -> Fixed {
 
   // A segment turns by half a radian at most, and the axis is within a radian of the road.
   body.heading(segment_at(@segments, body.front_station).start.heading)
+}
+
+// How the body can sway on its way from one placing to a later one, or none if they're too far
+// apart to say.
+pub fn Course.sway_between(self, from: Body, to: Body) -> Sway? {
+  proved require from.is_sound() and from.front_station <= to.front_station
+  claim never panics
+  claim terminates
+
+  travel = to.front_station - from.front_station
+  if travel > sway.max_length { return none }
+
+  // The rear bogie's station may have been rounded up.
+  curvatures = curvatures_between(@stages, from.rear_station - nanometre, to.front_station)
+  Sway.new(travel, curvatures, @load.spacing)
 }
 
 // The chord runs from the rear bogie to the front one.

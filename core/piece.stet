@@ -126,7 +126,7 @@ fn rate_over(length: Metres, per_metre: Fixed) -> Fixed {
   per_metre.times(metres)
 }
 
-fn curvature_at(piece: Piece, distance: Metres) -> Fixed {
+pub fn curvature_at(piece: Piece, distance: Metres) -> Fixed {
   proved require fits_format(piece) and 0 <= distance <= piece.length and piece.length > 0
   claim never panics
   claim result.is_within(3_001)

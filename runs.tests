@@ -1,0 +1,63 @@
+// A search seldom gives a wrong answer when a limit is a little too low, so these test the limits.
+
+import random { Rng }
+import ./core/fixed { Fixed, whole }
+import ./core/vector { Vector }
+import ./tests/drawn { any_length, any_point_around }
+import ./tests/drawn_loads { any_load, any_metres, any_pieces_for, any_start }
+
+const steps = 8
+
+// The body at even steps along a stretch of any length.
+fn Run.any_stretch(self, edit rng: Rng) -> List<Body> {
+  room = @last_station - @first_station
+  stride = min(any_length(edit rng, 16) * (1 << rng.between(4, 20)), room.div(steps, :down))
+  start = any_metres(edit rng, @first_station, @last_station - stride * steps)
+  List.filled_by(steps + 1, step => @course.body_at(start + stride * step))
+}
+
+// The places have to keep this close to a steady straight line, give or take rounding.
+fn check_strays(places: [Vector], limit: Fixed, rounding: Metres) {
+  way = places[steps].minus(places[0])
+  for step, place in places {
+    stray = place.minus(places[0].plus(way.scaled(whole / steps * step)))
+    expect stray.dot(stray).root() <= limit + units.from_metres(rounding)
+  }
+}
+
+test "no corner strays further than the body can sway" (seed: u64) {
+  var rng = random.new(seed)
+  load = any_load(edit rng)
+  road = Road.new(any_start(edit rng), any_pieces_for(load, edit rng))
+  run = Run.new(road, load)
+  for _ in 0..20 {
+    bodies = run.any_stretch(edit rng)
+    sway = run.course.sway_between(bodies[0], bodies[steps]) else continue
+    for corner in 0..4 {
+      places = bodies.map(body => body.corners()[corner])
+      check_strays(places, sway.of_body(run.course.shape), 0.000000001)
+    }
+  }
+}
+
+test "no point on the ground strays further than the driver can see it sway" (seed: u64) {
+  var rng = random.new(seed)
+  load = any_load(edit rng)
+  road = Road.new(any_start(edit rng), any_pieces_for(load, edit rng))
+  run = Run.new(road, load)
+  for _ in 0..20 {
+    bodies = run.any_stretch(edit rng)
+    sway = run.course.sway_between(bodies[0], bodies[steps]) else continue
+    point = Vector.from_point(any_point_around(bodies[0].front.to_point(), edit rng))
+    places = bodies.map(body => body.in_own_axes(point))
+
+    // The axis is good to 2^-47 radians, which shows on the far side of the grid.
+    rounding: Metres = if places[0].dot(places[0]).root() < units.from_metres(10_000) {
+      0.000000001
+    } else {
+      0.000005
+    }
+
+    check_strays(places, sway.of_point(places[0], places[steps], load.spacing), rounding)
+  }
+}

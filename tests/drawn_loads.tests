@@ -1,0 +1,53 @@
+// Draws loads, and roads that are as tight as they can steer. It uses no floats, so a seed draws
+// the same everywhere.
+
+import random { Rng }
+import spirals { Bend, Load, Metres, Piece, Point, Pose, Radians }
+
+pub fn any_metres(edit rng: Rng, low: Metres, high: Metres) -> Metres {
+  Metres.units(rng.between(low.units, high.units))
+}
+
+// Either limit, or something that's usual, or anything between the limits.
+fn any_dimension(edit rng: Rng, low: Metres, high: Metres) -> Metres {
+  match rng.below(6) {
+    0 => low
+    1 => high
+    2 => any_metres(edit rng, low, high)
+    else => any_metres(edit rng, low, high.div(8, :down))
+  }
+}
+
+fn any_bend(edit rng: Rng, load: Load) -> Bend {
+  least = (load.spacing * 3).div(5, :up)
+  radius = any_metres(edit rng, least, least * [1, 2, 30][rng.below(3)])
+  [Bend.straight, :left(radius), :right(radius)][rng.below(3)]
+}
+
+pub fn any_load(edit rng: Rng) -> Load {
+  Load.new(
+    any_dimension(edit rng, 0, 50),
+    any_dimension(edit rng, 1, 200),
+    any_dimension(edit rng, 0, 200),
+    any_dimension(edit rng, 0, 200),
+  )
+}
+
+pub fn any_pieces_for(load: Load, edit rng: Rng) -> List<Piece> {
+  var pieces = List<Piece>(), length: Metres = 0
+  while length < load.spacing * 2 or (pieces.size < 5 and rng.below(5) < 3) {
+    start = any_bend(edit rng, load)
+    end = if rng.below(2) == 0 { start } else { any_bend(edit rng, load) }
+    longest = min(load.spacing.div([1, 1, 20][rng.below(3)], :up) * 3, 250)
+    piece = Piece { length: any_metres(edit rng, 0.001, longest), start, end }
+    pieces.push(piece)
+    length += piece.length
+  }
+
+  pieces
+}
+
+pub fn any_start(edit rng: Rng) -> Pose {
+  heading = Radians.units(rng.between(Radians(-7).units, Radians(7).units))
+  Pose { point: Point { x: 12.5, y: -7.25 }, heading }
+}
