@@ -56,3 +56,21 @@ That holds where the curvature jumps too. Over a stretch of length h, let `turn`
 
 - **Seen from the ground,** a point of the body that's r from the front bogie has M <= K + (|w'| + w^2) r. It strays by at most `turn` h / 8 + (`wobble` + `turn`^2 / 4) r.
 - **Seen from the body,** a point q on the ground has M <= |a'| + |w'| |q| + |w| |q'|. If it ends up m from where it began, |q'| <= m / h + M h / 2. With `turn` <= 1/2, it strays by at most 1.5 `wobble` (|q| + h + B) + `turn` m / 3, where q is its first place. That's zero at the centre of an arc.
+
+## The lower bounds of a load's search
+A stretch of the run takes the greatest of three bounds.
+
+- The front bogie moves at a speed of 1, and the body stays within its `reach` of it. So the distance is at least the mean of those at the two ends, less h / 2 and that reach.
+- Along any unit vector, the gap from the body's furthest corner to the obstacle's nearest end is at most their distance. If each corner moved steadily in a straight line, that gap would be least at one end of the stretch. So the smaller gap at the two ends, less the sway that's seen from the ground, is a bound.
+- The same holds for a unit vector that's fixed to the body, with the sway of each end of the obstacle.
+
+## A load's error bound
+| Source | Error |
+|-|-|
+| A stretch is set aside if its bound is within the `slack` of the best distance | 10 µm |
+| Front stations are whole nanometres, and no point of the body moves at over 1,000 times the front bogie's speed | 1 µm |
+| The chord between the bogies is up to 2^-48 m short, so the axis is off by under 2^-47.3 radians. That's under 0.01 nm at a corner. The third bound feels it at the obstacle, up to 708,000 km away, and by under half as much again in its sway | Under 7 µm |
+| Rounding | Under 0.01 µm |
+| Drift: the road's own moves the body, and turns it, by at most the road's bound each. Between the bogies, each segment turns the axis by under 2^-79 radians, which is under 2^-18 nm at the obstacle | Twice the road's bound, and 1 nm for each 2^18 segments |
+
+So a search ends less than 19 µm and the drift above the true distance. If it ends that close to zero the body may have touched, so zero is given. The distance that it ends on is a real placing's, and so is under the truth by less than 1 µm and the drift. The bound is the sum of the two.

@@ -30,6 +30,16 @@ pub data Placing {
   rear_right: Point,
 }
 
+// Where a load comes closest to an obstacle. At a distance of zero, the two points are the same.
+// The error bound covers the distance, but not how far along the run the true closest place is.
+pub data LoadClearance {
+  is_clear: Bool,
+  distance: Metres,
+  placing: Placing,
+  body_point: Point,
+  obstacle_point: Point,
+}
+
 // A load's journey from one end of a road to the other. It borrows the road.
 pub type Run {
   // The front bogie's station when the rear one is at the road's start, rounded up to a nanometre.
@@ -37,8 +47,16 @@ pub type Run {
 
   // The front bogie's station at the road's end.
   pub readonly last_station: Metres,
+
+  // No distance, corner or rear station is further than this from the true one. It's 0.02 mm on any
+  // real road. It covers the arithmetic, and not the survey.
+  pub readonly error_bound: Metres,
+
+  // A search that ends this close may have passed over a touch.
+  touch: Metres,
   course: Course,
 }
+  claim @touch >= 0.000019 and @touch + 0.000001 <= @error_bound <= 10_000
   claim @first_station == @course.first_station and @last_station == @course.last_station
 
 pub fn Run.new(road: Road, load: Load) -> Run fails RunRefusal {
@@ -66,6 +84,11 @@ pub fn Run.new(road: Road, load: Load) -> Run fails RunRefusal {
     load.spacing <= result.first_station <= result.last_station == road.length
   }
 
+  // A road of more segments than this would take over a terabyte.
+  claim if succeeds and road.length <= 10_000_000 and road.segments.size <= 1 << 32 {
+    result.error_bound <= 0.0001
+  }
+
   if road.pieces.find_where(piece => not load.can_steer(piece)) is some(index) {
     fail :cannot_steer(index)
   }
@@ -75,7 +98,18 @@ pub fn Run.new(road: Road, load: Load) -> Run fails RunRefusal {
   })
 
   course = Course.new(road.segments, stages, road.length, load) else fail :too_short
-  Run { first_station: course.first_station, last_station: course.last_station, course }
+
+  // ACCURACY.md works these figures out.
+  drift = road.error_bound * 2 + Metres.units(road.segments.size >> 18)
+  touch = passage.slack + 0.000009 + drift
+  error_bound = touch + 0.000001 + drift
+  Run {
+    first_station: course.first_station,
+    last_station: course.last_station,
+    error_bound,
+    touch,
+    course,
+  }
 }
 
 // Where the load stands when its front bogie is at a station, or none if that's outside the run.
@@ -89,6 +123,40 @@ pub fn Run.placing_at(self, front_station: Metres) -> Placing? {
 
   if not (@first_station <= front_station <= @last_station) { return none }
   @placing_of(@course.body_at(front_station))
+}
+
+// Whether the whole body keeps more than a margin away from an obstacle, all through the run. A
+// case that's too close to call isn't clear. If several placings tie, it's always the same one of
+// them.
+pub fn Run.clearance(self, obstacle: Obstacle, margin: Metres) -> LoadClearance fails QueryError {
+  claim never panics
+  claim terminates
+  claim if margin < 0 {
+    fails :negative_margin
+  } else if not obstacle.is_on_grid() {
+    fails :off_grid(point) and point == obstacle.stray_end()
+  } else {
+    succeeds
+  }
+
+  claim if succeeds { result.is_clear == (result.distance > margin + @error_bound) }
+  claim if succeeds { @placing_at(result.placing.front_station) == result.placing }
+  claim if succeeds and result.distance == 0 { result.body_point == result.obstacle_point }
+
+  if margin < 0 { fail :negative_margin }
+
+  target = target_of(obstacle)
+  closest = passage.closest(@course, target, @touch)
+  obstacle_point = target.nearest_to(closest.point).to_point()
+  touches = closest.distance <= @touch
+  distance: Metres = if touches { 0 } else { closest.distance }
+  LoadClearance {
+    is_clear: distance - @error_bound > margin,
+    distance,
+    placing: @placing_of(closest.body),
+    body_point: if touches { obstacle_point } else { closest.point.to_point() },
+    obstacle_point,
+  }
 }
 
 fn Run.placing_of(self, body: Body) -> Placing {

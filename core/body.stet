@@ -74,6 +74,23 @@ pub fn Body.nearest_to(self, position: Vector) -> Vector {
   @on_ground(Vector { x: min(max(x, -behind), ahead), y: min(max(y, -half_width), half_width) })
 }
 
+// How far a position lies beyond the whole body, along a unit vector. The distance between them is
+// at least that.
+pub fn Body.gap_along(self, direction: Vector, position: Vector) -> Fixed {
+  proved require @is_sound() and direction.is_about_unit(3) and position.is_on_grid()
+  claim never panics
+  claim result.is_within(1_003_000_000)
+
+  Shape { ahead, behind, half_width } = @shape
+  own = direction.in_axes(@axis)
+  furthest = Vector {
+    x: if own.x < 0 { -behind } else { ahead },
+    y: if own.y < 0 { -half_width } else { half_width },
+  }
+
+  position.minus(@on_ground(furthest)).along(direction)
+}
+
 // The axis's heading, given a guess that's within 1.5 radians of it. Adding the sine of the error
 // about cubes the error, so five steps leave nothing that a Fixed can hold.
 pub fn Body.heading(self, guess: Fixed) -> Fixed {

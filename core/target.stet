@@ -107,3 +107,16 @@ pub fn Target.nearest_to(self, position: Vector) -> Vector {
   proof dot_is_within(@axis, Vector { x: run, y: run }, 2, 709_000_000)
   if run <= 0 { @from } else if run >= @length { @to } else { @from.plus(@axis.times(run)) }
 }
+
+// The unit vector from a position towards the target's nearest point, or none if they touch.
+pub fn Target.direction_from(self, position: Vector) -> Vector? {
+  proved require position.is_near_grid()
+  claim never panics
+  claim if result is some(direction) { direction.is_about_unit(1) }
+
+  // A whole gap across the grid would be too long for `unit`.
+  gap = @gap_to(position)
+  half = Vector { x: -gap.x / 2, y: -gap.y / 2 }
+  if half == Vector {} { return none }
+  half.unit().out_of_axes(@axis)
+}

@@ -37,14 +37,19 @@ pub spec fn Vector.is_no_longer_than(self, limit: Int) -> Bool {
   @is_within(limit) and @exact_dot(self) <= limit * limit * (1 << 192)
 }
 
-// Whether its squared length is at most a square metre more.
+// Whether its squared length is at most 1/256 of a square metre more.
 pub spec fn Vector.is_hardly_longer_than(self, other: Vector) -> Bool {
-  @exact_dot(self) <= other.exact_dot(other) + (1 << 192)
+  @exact_dot(self) <= other.exact_dot(other) + (1 << 184)
 }
 
 // Whether its length is at most 1, give or take rounding.
 pub spec fn Vector.is_short(self) -> Bool {
   @is_within(2) and @exact_dot(self) <= (1 << 192) + (1 << 102)
+}
+
+// Whether it's no longer than a short vector can be after a change of axes, this many times over.
+pub spec fn Vector.is_about_unit(self, changes: Int) -> Bool {
+  @is_within(2) and @exact_dot(self) <= (1 << 192) + (1 << 102) + changes * (1 << 184)
 }
 
 // Whether neither coordinate has the opposite sign to the other vector's.

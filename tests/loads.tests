@@ -1,7 +1,8 @@
 // Worked cases for a long load, as a caller sees it.
 
 import spirals {
-  BadDimension, Load, Metres, Piece, Placing, Point, Pose, Radians, Road, Run, RunRefusal,
+  BadDimension, Load, LoadClearance, Metres, Obstacle, Piece, Placing, Point, Pose, Radians, Road,
+  Run, RunRefusal,
 }
 
 fn point(x: Metres, y: Metres) -> Point { Point { x, y } }
@@ -120,4 +121,97 @@ test "a load on an arc" {
 
 test "on a ramp, the rear bogie is at the nearest station that's the spacing away" {
   expect placing_on(ramp, 300)?.rear_station == 252.7146824
+}
+
+fn pole(x: Metres, y: Metres) -> Obstacle { :pole(point(x, y)) }
+
+fn passing(
+  pieces: [Piece],
+  obstacle: Obstacle,
+  margin: Metres = 0,
+  load: Load = girder(),
+) -> LoadClearance {
+  road = road_of(pieces)
+  Run.new(road, load).clearance(obstacle, margin)
+}
+
+const bend = [
+  Piece.straight(100),
+  Piece.spiral(30, :straight, :left(40)),
+  Piece.arc(35, :left(40)),
+  Piece.spiral(30, :left(40), :straight),
+  Piece.straight(100),
+]
+
+// The true distance is given to six places.
+fn is_at(pieces: [Piece], obstacle: Obstacle, truth: Metres) -> Bool {
+  road = road_of(pieces)
+  run = Run.new(road, girder())
+  (run.clearance(obstacle, 0).distance - truth).abs() <= run.error_bound + 0.0000005
+}
+
+test "the least distance over the whole run" {
+  expect is_at(straight, pole(100, 4), 2.5)
+  expect is_at(arc, pole(40, 50), 4.325757)
+  expect is_at(arc, pole(0, 50), 44.325757)
+  expect is_at(arc, :wall(point(58, 0), point(58, 100)), 1.966731)
+  expect is_at(bend, pole(85, -4), 1.034395)
+  expect is_at(bend, pole(135, 20), 4.152989)
+  expect is_at(bend, :wall(point(130, 15), point(138, 30)), 3.362221)
+  expect is_at(ramp, pole(0, 24), 11.766499)
+  expect passing(straight, pole(100, 4), 0, Load.new(0, 1, 0, 0)).distance == 4
+}
+
+test "both ends of the run count, with the body hanging over the road's ends" {
+  behind = passing(straight, pole(-12, 0))
+  expect behind.distance == 2 and behind.placing.front_station == 40
+  expect behind.body_point == point(-10, 0) and behind.obstacle_point == point(-12, 0)
+
+  ahead = passing(straight, pole(208, 5.5))
+  expect ahead.distance == 5 and ahead.placing.front_station == 200
+  expect ahead.body_point == ahead.placing.front_left
+}
+
+test "the tail swings outside a bend" {
+  wall = passing(arc, :wall(point(58, 0), point(58, 100)))
+  expect wall.body_point == wall.placing.rear_right and wall.obstacle_point.x == 58
+  expect (passing(bend, pole(85, -4)).placing.front_station - 135.27).abs() < 0.05
+}
+
+test "a load cuts inside a bend, and strikes a pole that's clear of the line" {
+  struck = passing(arc, pole(46, 50), 2)
+  expect struck.distance == 0 and not struck.is_clear and struck.body_point == point(46, 50)
+  expect road_of(arc).clearance(pole(46, 50), 2).is_clear
+  expect road_of(arc).nearest(pole(46, 50)).distance == 4
+}
+
+test "a wall that the body covers or crosses is at distance zero" {
+  wall: Obstacle =
+    each(:wall(point(100, -1), point(101, 1)), :wall(point(100, -10), point(100, 10)))
+  struck = passing(straight, wall)
+  expect struck.distance == 0 and not struck.is_clear and struck.body_point == struck.obstacle_point
+}
+
+// The body is a line that whips across the pole, at up to 300 times the speed of the bogies.
+test "a touch that lasts only an instant is at distance zero" {
+  whip = Load.new(0, 1, 200, 0)
+  expect passing([Piece.arc(3, :left(0.6))], pole(-120, each(150, 33.3, 7)), 0, whip).distance == 0
+}
+
+fn is_clear(margin: Metres) -> Bool { passing(straight, pole(100, 4), margin).is_clear }
+
+// The error bound is 0.000020008.
+test is_clear {
+  2.499                         => true
+  2.499979991                   => true
+  2.499979992                   => false
+  2.5                           => false
+  Metres.units(Int.max_value()) => false
+}
+
+test "a negative margin, or an obstacle beyond the grid, is refused" {
+  beyond = point(0, spirals.max_coordinate + 0.000000001)
+  obstacle: Obstacle = each(:pole(beyond), :wall(beyond, point(0, 0)), :wall(point(0, 0), beyond))
+  expect passing(straight, obstacle) fails :off_grid(named) and named == beyond
+  expect passing(straight, obstacle, -0.000000001) fails :negative_margin
 }

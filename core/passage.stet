@@ -1,0 +1,128 @@
+// Finds the moment of a load's run at which its body is nearest to an obstacle.
+//
+// A stretch of the run is set aside when a lower bound shows that no moment of it beats the best
+// one so far, and is halved otherwise. So even the briefest touch can't be missed. ACCURACY.md
+// derives the bounds.
+
+import ./course { Course }
+import ./fixed { Fixed }
+import ./sway { Sway }
+import ./target { Target }
+import ./units { Metres, nanometre, to_metres }
+import ./vector { Vector }
+import ./view { View }
+
+// A moment that's nearer than the best by less than this isn't worth looking for.
+pub const slack: Metres = 0.00001
+
+data Stretch { from: View, to: View }
+
+// Stops early at a distance of `touch` or less.
+pub fn closest(course: Course, target: Target, touch: Metres) -> View {
+  claim never panics
+  claim terminates
+  claim result.is_sound() and course.has(result.body.front_station)
+  claim result == view_at(course, target, result.body.front_station)
+
+  whole_run = Stretch {
+    from: view_at(course, target, course.first_station),
+    to: view_at(course, target, course.last_station),
+  }
+
+  var best = whole_run.nearer_end(), waiting: List<Stretch> = [whole_run]
+  while best.distance > touch and waiting.pop() is some(stretch) {
+    if stretch.length() <= nanometre { continue }
+    if stretch.lower_bound(course, target) >= best.distance - slack { continue }
+
+    middle =
+      view_at(course, target, stretch.from.body.front_station + stretch.length().div(2, :down))
+    if middle.distance < best.distance { best = middle }
+
+    // The half with the nearer end goes on top, since a good best lets more be set aside.
+    (early, late) = (Stretch { ..stretch, to: middle }, Stretch { ..stretch, from: middle })
+    waiting.extend(
+      if stretch.to.distance < stretch.from.distance { [early, late] } else { [late, early] }
+    )
+  }
+
+  best
+}
+
+pub fn view_at(course: Course, target: Target, station: Metres) -> View {
+  proved require course.has(station)
+  claim never panics
+  claim terminates
+  claim result.is_sound() and result.body.front_station == station
+
+  View.new(course.body_at(station), target)
+}
+
+fn Stretch.length(self) -> Metres { @to.body.front_station - @from.body.front_station }
+
+fn Stretch.nearer_end(self) -> View {
+  if @to.distance < @from.distance { @to } else { @from }
+}
+
+spec fn Stretch.is_sound(self) -> Bool {
+  @from.is_sound() and @to.is_sound() and @from.body.front_station <= @to.body.front_station
+}
+
+// At no moment of the stretch is the body nearer than this.
+fn Stretch.lower_bound(self, course: Course, target: Target) -> Metres {
+  proved require @is_sound()
+  claim never panics
+  claim terminates
+
+  // The front bogie is no nearer than the body at either end, and can only go so far in between.
+  rough =
+    (@from.distance + @to.distance - @length()).div(2, :down) - to_metres(course.shape.reach())
+  sway = course.sway_between(@from.body, @to.body) else return rough
+
+  // Any direction gives a true bound. This one is exact at the nearer end.
+  nearer = @nearer_end()
+  direction = target.direction_from(nearer.point) else return rough
+  on_ground = @gap_on_ground(direction, target) - sway.of_body(course.shape)
+
+  own_direction = direction.in_axes(nearer.body.axis)
+  on_board = min(
+    @gap_on_board(own_direction, target.from, sway, course.load.spacing),
+    @gap_on_board(own_direction, target.to, sway, course.load.spacing),
+  )
+
+  max(rough, to_metres(max(on_ground, on_board)))
+}
+
+// The least gap at the stretch's two ends, along a direction that's fixed to the ground. That suits
+// a corner that passes a wall.
+fn Stretch.gap_on_ground(self, direction: Vector, target: Target) -> Fixed {
+  proved require @is_sound() and direction.is_about_unit(1)
+  claim never panics
+  claim result.is_within(1_003_000_000)
+
+  min(
+    min(@from.body.gap_along(direction, target.from), @from.body.gap_along(direction, target.to)),
+    min(@to.body.gap_along(direction, target.from), @to.body.gap_along(direction, target.to)),
+  )
+}
+
+// The least gap to one point over the whole stretch, along a direction that turns with the body.
+// That suits a side that passes a pole.
+fn Stretch.gap_on_board(
+  self,
+  own_direction: Vector,
+  point: Vector,
+  sway: Sway,
+  spacing: Metres,
+) -> Fixed {
+  proved require @is_sound() and own_direction.is_about_unit(2) and point.is_on_grid()
+  proved require 1 <= spacing <= 200
+  claim never panics
+
+  (from, to) = (@from.body, @to.body)
+  gap = min(
+    from.gap_along(own_direction.out_of_axes(from.axis), point),
+    to.gap_along(own_direction.out_of_axes(to.axis), point),
+  )
+
+  gap - sway.of_point(from.in_own_axes(point), to.in_own_axes(point), spacing)
+}
