@@ -2,7 +2,7 @@
 // the same everywhere.
 
 import random { Rng }
-import spirals { Bend, Load, Metres, Piece, Point, Pose, Radians }
+import spirals { Bend, Load, Metres, Obstacle, Piece, Placing, Point, Pose, Radians, Run }
 
 pub fn any_metres(edit rng: Rng, low: Metres, high: Metres) -> Metres {
   Metres.units(rng.between(low.units, high.units))
@@ -50,4 +50,26 @@ pub fn any_pieces_for(load: Load, edit rng: Rng) -> List<Piece> {
 pub fn any_start(edit rng: Rng) -> Pose {
   heading = Radians.units(rng.between(Radians(-7).units, Radians(7).units))
   Pose { point: Point { x: 12.5, y: -7.25 }, heading }
+}
+
+pub fn any_placing(run: Run, edit rng: Rng) -> Placing {
+  station = any_metres(edit rng, run.first_station, run.last_station)
+  run.placing_at(station) else panic("the station is within the run")
+}
+
+pub fn any_corner(placing: Placing, edit rng: Rng) -> Point {
+  [placing.front_left, placing.front_right, placing.rear_left, placing.rear_right][rng.below(4)]
+}
+
+fn any_point_near(centre: Point, edit rng: Rng) -> Point {
+  spread = Metres([1, 10, 50, 400][rng.below(4)])
+  Point {
+    x: centre.x + any_metres(edit rng, -spread, spread),
+    y: centre.y + any_metres(edit rng, -spread, spread),
+  }
+}
+
+pub fn any_obstacle_near(run: Run, edit rng: Rng) -> Obstacle {
+  end = any_point_near(any_corner(any_placing(run, edit rng), edit rng), edit rng)
+  if rng.below(2) == 0 { :pole(end) } else { :wall(end, any_point_near(end, edit rng)) }
 }

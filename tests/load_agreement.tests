@@ -1,8 +1,8 @@
 // Compares loads with the plain version, on random roads that are as tight as they can steer.
 
 import random { Rng }
-import spirals { Load, Placing, Road, Run }
-import ./drawn_loads { any_load, any_metres, any_pieces_for, any_start }
+import spirals { Load, Obstacle, Placing, Road, Run }
+import ./drawn_loads { any_load, any_metres, any_obstacle_near, any_pieces_for, any_start }
 import ./plain { Spot }
 import ./plain_load { PlainRun }
 
@@ -36,4 +36,33 @@ test "placings agree with the plain version" (seed: u64) {
     station = any_metres(edit rng, run.first_station, run.last_station)
     trial.check_placing(try run.placing_at(station))
   }
+}
+
+fn Trial.check_clearance(self, run: Run, obstacle: Obstacle) {
+  found = run.clearance(obstacle, 0)
+  (distance, bound) = (F64(found.distance), F64(run.error_bound))
+
+  // The answer is a real placing, and that far from the obstacle.
+  @check_placing(found.placing)
+  placing = @model.placing_at(F64(found.placing.front_station)) else panic("it was just placed")
+  expect (placing.distance_from(obstacle) - distance).abs() <= bound
+
+  // The two points are on the body and on the obstacle, and that far apart.
+  (body_spot, obstacle_spot) =
+    (Spot.from_point(found.body_point), Spot.from_point(found.obstacle_point))
+  expect placing.distance_from(:pole(found.body_point)) <= bound
+  expect obstacle_spot.distance_from(obstacle) < 1e-8
+  expect (body_spot.distance(obstacle_spot) - distance).abs() < 1e-8
+
+  // No other moment is nearer, and a touch is at exactly zero.
+  least = @model.least(F64(run.first_station), F64(run.last_station), obstacle)
+  expect distance <= least + bound
+  expect least > 0.0 or distance == 0.0
+}
+
+test "clearances agree with the plain version" (seed: u64) {
+  var rng = random.new(seed)
+  trial = random_trial(edit rng)
+  run = Run.new(trial.road, trial.load)
+  for _ in 0..3 { trial.check_clearance(run, any_obstacle_near(run, edit rng)) }
 }

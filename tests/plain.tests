@@ -14,15 +14,18 @@ pub fn Spot.distance(self, other: Spot) -> F64 { (@x - other.x).hypot(@y - other
 pub fn Spot.distance_from(self, obstacle: Obstacle) -> F64 {
   match obstacle {
     :pole(point) => @distance(Spot.from_point(point))
-    :wall(from, to) if from == to => @distance(Spot.from_point(from))
-    :wall(from, to) => {
-      (a, b) = (Spot.from_point(from), Spot.from_point(to))
-      (across, up) = (b.x - a.x, b.y - a.y)
-      run = ((@x - a.x) * across + (@y - a.y) * up) / (across * across + up * up)
-      share = run.clamp(0.0, 1.0)
-      @distance(Spot { x: a.x + share * across, y: a.y + share * up })
-    }
+    :wall(from, to) => @distance_from_line(Spot.from_point(from), Spot.from_point(to))
   }
+}
+
+// From the straight line that runs between two spots, and no further.
+pub fn Spot.distance_from_line(self, a: Spot, b: Spot) -> F64 {
+  if a == b { return @distance(a) }
+
+  (across, up) = (b.x - a.x, b.y - a.y)
+  run = ((@x - a.x) * across + (@y - a.y) * up) / (across * across + up * up)
+  share = run.clamp(0.0, 1.0)
+  @distance(Spot { x: a.x + share * across, y: a.y + share * up })
 }
 
 // `sharpness` is how much the curvature changes in a metre.

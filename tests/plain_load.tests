@@ -1,6 +1,6 @@
 // A slow, plain version of a load's run, in floats, written from the ticket's words.
 
-import spirals { Load, Piece, Pose }
+import spirals { Load, Obstacle, Piece, Pose }
 import ./plain { PlainRoad, Spot }
 
 pub type PlainRun { road: PlainRoad, load: Load }
@@ -50,4 +50,65 @@ fn shifted(spot: Spot, heading: F64, forwards: F64, leftwards: F64) -> Spot {
     x: spot.x + forwards * heading.cos() - leftwards * heading.sin(),
     y: spot.y + forwards * heading.sin() + leftwards * heading.cos(),
   }
+}
+
+// Positive if the spot is to the left of the way from a to b.
+fn leftness(spot: Spot, a: Spot, b: Spot) -> F64 {
+  (b.x - a.x) * (spot.y - a.y) - (b.y - a.y) * (spot.x - a.x)
+}
+
+fn PlainPlacing.edges(self) -> List<(Spot, Spot)> {
+  List.filled_by(4, index => (@corners[index], @corners[(index + 1) % 4]))
+}
+
+pub fn PlainPlacing.distance_from(self, obstacle: Obstacle) -> F64 {
+  (from, to) = (Spot.from_point(obstacle.ends().0), Spot.from_point(obstacle.ends().1))
+  edges = @edges()
+  if edges.all(((a, b)) => leftness(from, a, b) < 0.0) { return 0.0 }
+
+  var least = F64.infinity()
+  for (a, b) in edges {
+    if leftness(from, a, b) * leftness(to, a, b) < 0.0
+        and leftness(a, from, to) * leftness(b, from, to) < 0.0 {
+      return 0.0
+    }
+
+    least = min(least, a.distance_from(obstacle))
+    least = min(least, min(from.distance_from_line(a, b), to.distance_from_line(a, b)))
+  }
+
+  least
+}
+
+// Narrows down each dip among evenly spaced placings by a ternary search. It may miss a brief one.
+pub fn PlainRun.least(self, first_station: F64, last_station: F64, obstacle: Obstacle) -> F64 {
+  stations =
+    List.filled_by(101, n => first_station + (last_station - first_station) * F64(n) / 100.0)
+  distances = stations.map(station => @distance_at(station, obstacle))
+  var least = F64.infinity()
+  for index, distance in distances {
+    (before, after) = (max(index - 1, 0), min(index + 1, 100))
+    least = min(least, distance)
+    if distance > min(distances[before], distances[after]) { continue }
+    if max(distances[before], distances[after]) - distance < 1e-9 { continue }
+
+    var low = stations[before], high = stations[after]
+    for _ in 0..35 {
+      (early, late) = (low + (high - low) / 3.0, high - (high - low) / 3.0)
+      if @distance_at(early, obstacle) < @distance_at(late, obstacle) {
+        high = late
+      } else {
+        low = early
+      }
+    }
+
+    least = min(least, @distance_at(low, obstacle))
+  }
+
+  least
+}
+
+fn PlainRun.distance_at(self, front_station: F64, obstacle: Obstacle) -> F64 {
+  placing = @placing_at(front_station) else panic("the station is within the run")
+  placing.distance_from(obstacle)
 }
