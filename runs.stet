@@ -54,8 +54,10 @@ pub type Run {
 
   // A search that ends this close may have passed over a touch.
   touch: Metres,
+  road: read Road,
   course: Course,
 }
+  claim @last_station == @road.length
   claim @touch >= 0.000019 and @touch + 0.000001 <= @error_bound <= 10_000
   claim @first_station == @course.first_station and @last_station == @course.last_station
 
@@ -108,6 +110,7 @@ pub fn Run.new(road: Road, load: Load) -> Run fails RunRefusal {
     last_station: course.last_station,
     error_bound,
     touch,
+    road,
     course,
   }
 }
@@ -145,8 +148,9 @@ pub fn Run.clearance(self, obstacle: Obstacle, margin: Metres) -> LoadClearance 
 
   if margin < 0 { fail :negative_margin }
 
-  target = target_of(obstacle)
-  closest = passage.closest(@course, target, @touch)
+  guess = max(@road.nearest(obstacle).station, @first_station)
+  target = Target.new(obstacle)
+  closest = passage.closest(@course, target, guess, @touch)
   obstacle_point = target.nearest_to(closest.point).to_point()
   touches = closest.distance <= @touch
   distance: Metres = if touches { 0 } else { closest.distance }

@@ -329,7 +329,11 @@ fn Road.nearest_among(self, first: Size, end: Size, obstacle: Obstacle) -> Neare
     result.distance >= 0 and @has_none_nearer(first, end, obstacle, result.distance)
   }
 
-  target = target_of(obstacle)
+  (from, to) = obstacle.ends()
+  if not from.is_on_grid() { fail :off_grid(from) }
+  if not to.is_on_grid() { fail :off_grid(to) }
+
+  target = Target.new(obstacle)
   closest = search.closest(@segments, @tree, first, end, target)
   segment = @segments[closest.segment]
   proof lies_in_its_span(self, closest.segment)
@@ -350,18 +354,6 @@ fn Road.nearest_among(self, first: Size, end: Size, obstacle: Obstacle) -> Neare
     distance,
     side: segment.side_of(closest.at, obstacle_point),
   }
-}
-
-fn target_of(obstacle: Obstacle) -> Target fails QueryError {
-  claim never panics
-  claim succeeds == obstacle.is_on_grid()
-  claim if fails { fails :off_grid(point) and point == obstacle.stray_end() }
-  claim if succeeds { result == Target.new(obstacle) }
-
-  (from, to) = obstacle.ends()
-  if not from.is_on_grid() { fail :off_grid(from) }
-  if not to.is_on_grid() { fail :off_grid(to) }
-  Target.new(obstacle)
 }
 
 // Whether the search's bounds put every place on the segments in first..end this far from an

@@ -1,7 +1,7 @@
 // Times the package on a route of about 1,000 km, with 10,000 pieces and 100,000 obstacles.
 
 import random
-import spirals { Bend, Metres, Obstacle, Piece, Point, Pose, Road }
+import spirals { Bend, Load, Metres, Obstacle, Piece, Point, Pose, Road, Run }
 
 const bends = 2_500
 const queries = 100_000
@@ -52,4 +52,13 @@ fn main() {
 
   walls = points.map(point => Obstacle.wall(point, near(point, edit rng)))
   measure("a wall", walls, wall => road.nearest(wall).distance)
+
+  load = Load.new(3, 40, 5, 10)
+  measure("starting a run", [load], each => Run.new(road, each).first_station)
+
+  run = Run.new(road, load)
+  surveyed = List.filled_by(queries / 10, index => index * 10)
+  measure("a placing", surveyed, index => run.placing_at(stations[index])?.rear_station else 0)
+  measure("a load past a pole", surveyed, index => run.clearance(:pole(points[index]), 0).distance)
+  measure("a load past a wall", surveyed, index => run.clearance(walls[index], 0).distance)
 }

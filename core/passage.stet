@@ -17,8 +17,10 @@ pub const slack: Metres = 0.00001
 
 data Stretch { from: View, to: View }
 
-// Stops early at a distance of `touch` or less.
-pub fn closest(course: Course, target: Target, touch: Metres) -> View {
+// Stops early at a distance of `touch` or less. A good guess at the front station saves the work of
+// narrowing down closest approaches that are later beaten.
+pub fn closest(course: Course, target: Target, guess: Metres, touch: Metres) -> View {
+  proved require course.has(guess)
   claim never panics
   claim terminates
   claim result.is_sound() and course.has(result.body.front_station)
@@ -29,14 +31,14 @@ pub fn closest(course: Course, target: Target, touch: Metres) -> View {
     to: view_at(course, target, course.last_station),
   }
 
-  var best = whole_run.nearer_end(), waiting: List<Stretch> = [whole_run]
+  var best = nearer(whole_run.nearer_end(), view_at(course, target, guess))
+  var waiting: List<Stretch> = [whole_run]
   while best.distance > touch and waiting.pop() is some(stretch) {
     if stretch.length() <= nanometre { continue }
     if stretch.lower_bound(course, target) >= best.distance - slack { continue }
 
-    middle =
-      view_at(course, target, stretch.from.body.front_station + stretch.length().div(2, :down))
-    if middle.distance < best.distance { best = middle }
+    middle = view_at(course, target, stretch.middle())
+    best = nearer(best, middle)
 
     // The half with the nearer end goes on top, since a good best lets more be set aside.
     (early, late) = (Stretch { ..stretch, to: middle }, Stretch { ..stretch, from: middle })
@@ -57,11 +59,14 @@ pub fn view_at(course: Course, target: Target, station: Metres) -> View {
   View.new(course.body_at(station), target)
 }
 
+fn nearer(a: View, b: View) -> View {
+  if b.distance < a.distance { b } else { a }
+}
+
 fn Stretch.length(self) -> Metres { @to.body.front_station - @from.body.front_station }
 
-fn Stretch.nearer_end(self) -> View {
-  if @to.distance < @from.distance { @to } else { @from }
-}
+fn Stretch.middle(self) -> Metres { @from.body.front_station + @length().div(2, :down) }
+fn Stretch.nearer_end(self) -> View { nearer(@from, @to) }
 
 spec fn Stretch.is_sound(self) -> Bool {
   @from.is_sound() and @to.is_sound() and @from.body.front_station <= @to.body.front_station
@@ -79,11 +84,11 @@ fn Stretch.lower_bound(self, course: Course, target: Target) -> Metres {
   sway = course.sway_between(@from.body, @to.body) else return rough
 
   // Any direction gives a true bound. This one is exact at the nearer end.
-  nearer = @nearer_end()
-  direction = target.direction_from(nearer.point) else return rough
+  end = @nearer_end()
+  direction = target.direction_from(end.point) else return rough
   on_ground = @gap_on_ground(direction, target) - sway.of_body(course.shape)
 
-  own_direction = direction.in_axes(nearer.body.axis)
+  own_direction = direction.in_axes(end.body.axis)
   on_board = min(
     @gap_on_board(own_direction, target.from, sway, course.load.spacing),
     @gap_on_board(own_direction, target.to, sway, course.load.spacing),
