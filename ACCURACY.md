@@ -52,7 +52,9 @@ Both 2 sin a / B and 2 sin b / B are means of the curvature, so they differ by a
 
     |a'| <= 2.64 D        |b'| <= 2.64 D v        B w' = a' cos(a + b) / cos b + b' cos a / cos^2 b        |w'| <= 21 D / B
 
-That holds where the curvature jumps too. Over a stretch of length h, let `turn` be K h, and `wobble` be 3 D h^2 / B. Something whose acceleration is at most M strays from a steady straight line by at most M h^2 / 8.
+That holds where the curvature jumps too. With C for the least cosine, the 1.64 is 1 / (2 C^2), and the 21 is (1 + 1 / (2 C^2)) (1 / C + 1 / C^3). So where K B <= 1/2, they fall to 0.54 and 3.3.
+
+Over a stretch of length h, let `turn` be K h. Let `wobble` be 3 D h^2 / B, or a sixth of that where K B <= 1/2. Something whose acceleration is at most M strays from a steady straight line by at most M h^2 / 8.
 
 - **Seen from the ground,** a point of the body that's r from the front bogie has M <= K + (|w'| + w^2) r. It strays by at most `turn` h / 8 + (`wobble` + `turn`^2 / 4) r.
 - **Seen from the body,** a point q on the ground has M <= |a'| + |w'| |q| + |w| |q'|. If it ends up m from where it began, |q'| <= m / h + M h / 2. With `turn` <= 1/2, it strays by at most 1.5 `wobble` (|q| + h + B) + `turn` m / 3, where q is its first place. That's zero at the centre of an arc.

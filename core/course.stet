@@ -8,7 +8,7 @@ import ./profile { Stage, curvatures_between }
 import ./segment { Segment }
 import ./series { max_velocity }
 import ./sway { Sway }
-import ./units { Metres, from_metres, is_wrapped, nanometre }
+import ./units { Metres, from_metres, is_wrapped, nanometre, reciprocal }
 import ./vector { Vector, dot_is_within }
 
 // The stations are the front bogie's, at each end of the run.
@@ -71,7 +71,7 @@ pub fn Course.body_at(self, station: Metres) -> Body {
   front = position_at(@segments, station)
   spacing = from_metres(@load.spacing)
   Rear { station: rear_station, chord } = @rear_of(station, front, spacing)
-  axis = Vector { x: chord.x.share_of(spacing), y: chord.y.share_of(spacing) }.nearer_unit()
+  axis = Vector { x: share(chord.x, @load.spacing), y: share(chord.y, @load.spacing) }.nearer_unit()
   Body { shape: @shape, front_station: station, rear_station, front, axis }
 }
 
@@ -154,6 +154,15 @@ fn newton_step(at: Fraction, chord: Vector, velocity: Vector, spacing: Fixed) ->
 
   step = ratio(i128(miss.abs()), i128(slope))
   if miss > 0 { at - step } else if step <= whole - at { at + step } else { at }
+}
+
+// Multiplying is several times as fast as `Fixed.share_of`.
+fn share(part: Fixed, spacing: Metres) -> Fixed {
+  proved require 1 <= spacing <= 200 and part.abs() <= from_metres(spacing)
+  claim never panics
+  claim result.is_within(1)
+
+  part.times(reciprocal(spacing))
 }
 
 fn is_within_spacing(chord: Vector, spacing: Fixed) -> Bool {

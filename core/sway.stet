@@ -31,13 +31,17 @@ pub fn Sway.new(travel: Metres, curvatures: Curvatures, spacing: Metres) -> Sway
   claim never panics
 
   length = from_metres(travel)
-  turn = product(max(curvatures.high, -curvatures.low), length)
+  tightest = max(curvatures.high, -curvatures.low)
+  turn = product(tightest, length)
   if turn > one / 2 { return none }
 
   change = product(curvatures.high - curvatures.low, length)
   if change > one { return none }
 
-  wobble = product(product(change, length), reciprocal(spacing)) * 3
+  // The bogies work against each other far less on a bend whose radius is twice the spacing or
+  // more.
+  spread = product(product(change, length), reciprocal(spacing))
+  wobble = if product(tightest, from_metres(spacing)) <= one / 2 { spread / 2 } else { spread * 3 }
   if wobble > one / 4 { return none }
   Sway { length, turn, wobble }
 }

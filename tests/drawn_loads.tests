@@ -18,8 +18,7 @@ fn any_dimension(edit rng: Rng, low: Metres, high: Metres) -> Metres {
   }
 }
 
-fn any_bend(edit rng: Rng, load: Load) -> Bend {
-  least = (load.spacing * 3).div(5, :up)
+fn any_bend(edit rng: Rng, least: Metres) -> Bend {
   radius = any_metres(edit rng, least, least * [1, 2, 30][rng.below(3)])
   [Bend.straight, :left(radius), :right(radius)][rng.below(3)]
 }
@@ -34,10 +33,12 @@ pub fn any_load(edit rng: Rng) -> Load {
 }
 
 pub fn any_pieces_for(load: Load, edit rng: Rng) -> List<Piece> {
+  // The limits on sway are tighter where every radius is twice the spacing or more.
+  least = if rng.below(4) == 0 { load.spacing * 2 } else { (load.spacing * 3).div(5, :up) }
   var pieces = List<Piece>(), length: Metres = 0
   while length < load.spacing * 2 or (pieces.size < 5 and rng.below(5) < 3) {
-    start = any_bend(edit rng, load)
-    end = if rng.below(2) == 0 { start } else { any_bend(edit rng, load) }
+    start = any_bend(edit rng, least)
+    end = if rng.below(2) == 0 { start } else { any_bend(edit rng, least) }
     longest = min(load.spacing.div([1, 1, 20][rng.below(3)], :up) * 3, 250)
     piece = Piece { length: any_metres(edit rng, 0.001, longest), start, end }
     pieces.push(piece)
