@@ -1,7 +1,7 @@
 // Builds about the longest road that's allowed, which is one of the few whose drift shows in its
 // error bound. It takes 3 GB. The expected values come from mpmath, at 80 digits.
 
-import spirals { Piece, Point, Pose, Road }
+import spirals { Load, Piece, Point, Pose, Road, Run }
 
 fn check(is_right: Bool, what: Str) {
   if not is_right { panic("{what} is wrong") }
@@ -20,4 +20,12 @@ fn main() {
   check(road.nearest(:pole(pole)).distance == 3, "the distance")
   check(road.clearance(:pole(pole), 2.999999990).is_clear, "a clearance just beyond the bound")
   check(not road.clearance(:pole(pole), 2.999999991).is_clear, "a clearance within the bound")
+
+  // The rear corner swings out by 1.5 m, and by 2.5 micrometres more.
+  run = Run.new(road, Load.new(3, 40, 5, 10))
+  check(run.error_bound == 0.000020068, "a load's error bound")
+  check(
+    (run.clearance(:pole(pole), 0).distance - 1.4999975).abs() <= run.error_bound,
+    "a load's distance",
+  )
 }

@@ -5,8 +5,11 @@
 import codec
 import random
 import sha256
-import spirals { Metres, Nearest, Obstacle, Piece, Point, Pose, Radians, Road }
+import spirals {
+  LoadClearance, Metres, Nearest, Obstacle, Piece, Placing, Point, Pose, Radians, Road, Run,
+}
 import ./drawn { any_obstacle_around, any_pose_on, any_road }
+import ./drawn_loads { any_load, any_obstacle_near, any_pieces_for, any_placing, any_start }
 
 fn point_digits(place: Point) -> Text { "{place.x} {place.y}" }
 fn pose_digits(pose: Pose) -> Text { "{point_digits(pose.point)} {pose.heading}" }
@@ -40,6 +43,39 @@ test digest_of_answers {
   3 => "8e416d479f87a701"
   4 => "8fdf3d8d0d93bd89"
   5 => "adfdfd6b4e3dc041"
+}
+
+fn placing_digits(placing: Placing) -> Text {
+  corners = [placing.front_left, placing.front_right, placing.rear_left, placing.rear_right]
+  "{placing.front_station} {placing.rear_station} {placing.heading} {corners.map(point_digits)}"
+}
+
+fn clearance_digits(found: LoadClearance) -> Text {
+  points = "{point_digits(found.body_point)} {point_digits(found.obstacle_point)}"
+  "{found.is_clear} {found.distance} {placing_digits(found.placing)} {points}"
+}
+
+// A digest of 10 drawn runs, and of 50 placings and 50 clearances on them.
+fn digest_of_load_answers(seed: u64) -> Text {
+  var rng = random.new(seed), lines = List<Text>()
+  for _ in 0..10 {
+    load = any_load(edit rng)
+    road = Road.new(any_start(edit rng), any_pieces_for(load, edit rng))
+    run = Run.new(road, load)
+    lines.push("{run.first_station} {run.error_bound}")
+    for _ in 0..5 {
+      lines.push(placing_digits(any_placing(run, edit rng)))
+      lines.push(clearance_digits(run.clearance(any_obstacle_near(run, edit rng), 2)))
+    }
+  }
+
+  codec.hex(sha256.sha256(lines.join("\n"))[..8])
+}
+
+test digest_of_load_answers {
+  1 => "c1bb90bc6a39f5b0"
+  2 => "a587e57b79764991"
+  3 => "a07a08b35e753aba"
 }
 
 fn point(x: Metres, y: Metres) -> Point { Point { x, y } }
