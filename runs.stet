@@ -95,6 +95,7 @@ pub fn Run.new(road: Road, load: Load) -> Run fails RunRefusal {
     fail :cannot_steer(index)
   }
 
+  proof stations_are_on_road(road)
   stages = List.filled_by(road.pieces.size, index => {
     Stage.new(road.pieces[index], road.spans[index].start_station, road.spans[index].end_station)
   })
@@ -145,9 +146,21 @@ pub fn Run.clearance(self, obstacle: Obstacle, margin: Metres) -> LoadClearance 
   claim if succeeds { result.is_clear == (result.distance > margin + @error_bound) }
   claim if succeeds { @placing_at(result.placing.front_station) == result.placing }
   claim if succeeds and result.distance == 0 { result.body_point == result.obstacle_point }
+  claim if succeeds { @has_measured(obstacle, result) }
+
+  // Unless it gives zero, no moment is overlooked that's nearer by more than the search's slack.
+  claim if succeeds and result.distance > 0 {
+    passage.keeps_away(@course, Target.new(obstacle), result.distance - 0.00001)
+  }
+
+  // So the bounds put a clear obstacle beyond the margin at every moment, with room for rounding.
+  claim if succeeds and result.is_clear {
+    passage.keeps_away(@course, Target.new(obstacle), margin + 0.00001)
+  }
 
   if margin < 0 { fail :negative_margin }
 
+  proof stations_are_on_road(@road)
   guess = max(@road.nearest(obstacle).station, @first_station)
   target = Target.new(obstacle)
   closest = passage.closest(@course, target, guess, @touch)
@@ -161,6 +174,17 @@ pub fn Run.clearance(self, obstacle: Obstacle, margin: Metres) -> LoadClearance 
     body_point: if touches { obstacle_point } else { closest.point.to_point() },
     obstacle_point,
   }
+}
+
+// Whether its distance is the one that's measured at its placing, or zero for a miss that's within
+// the error bound.
+spec fn Run.has_measured(self, obstacle: Obstacle, found: LoadClearance) -> Bool {
+  station = found.placing.front_station
+  if not (obstacle.is_on_grid() and @course.has(station)) { return false }
+
+  view = passage.view_at(@course, Target.new(obstacle), station)
+  if found.distance == 0 { return view.distance < @error_bound }
+  found.distance == view.distance and found.body_point == view.point.to_point()
 }
 
 fn Run.placing_of(self, body: Body) -> Placing {

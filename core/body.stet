@@ -6,7 +6,7 @@ import ./fixed { Fixed }
 import ./load { Load }
 import ./series { direction_of }
 import ./units { Metres, from_metres, is_wrapped, wrap_angle }
-import ./vector { Vector, dot_is_within, length_limits_coordinates }
+import ./vector { Vector, dot_is_within, length_limits_coordinates, reach_is_limited }
 
 // How far the body reaches from the front bogie.
 pub type Shape {
@@ -79,7 +79,7 @@ pub fn Body.nearest_to(self, position: Vector) -> Vector {
 pub fn Body.gap_along(self, direction: Vector, position: Vector) -> Fixed {
   proved require @is_sound() and direction.is_about_unit(3) and position.is_on_grid()
   claim never panics
-  claim result.is_within(1_003_000_000)
+  claim result.is_within(1_020_000_000)
 
   Shape { ahead, behind, half_width } = @shape
   own = direction.in_axes(@axis)
@@ -88,7 +88,9 @@ pub fn Body.gap_along(self, direction: Vector, position: Vector) -> Fixed {
     y: if own.y < 0 { -half_width } else { half_width },
   }
 
-  position.minus(@on_ground(furthest)).along(direction)
+  gap = position.minus(@on_ground(furthest))
+  proof reach_is_limited(gap, direction)
+  gap.along(direction)
 }
 
 // The axis's heading, given a guess that's within 1.5 radians of it. Adding the sine of the error
@@ -102,10 +104,22 @@ pub fn Body.heading(self, guess: Fixed) -> Fixed {
   for _ in 0..5 {
     invariant is_wrapped(heading)
 
-    heading = wrap_angle(heading + @axis.along(direction_of(heading).left()))
+    heading = wrap_angle(heading + @sine_from(heading))
   }
 
   heading
+}
+
+// The sine of the angle from a heading to the axis.
+fn Body.sine_from(self, heading: Fixed) -> Fixed {
+  proved require @is_sound() and is_wrapped(heading)
+  claim never panics
+  claim result.is_within(9)
+
+  direction = direction_of(heading)
+  proof length_limits_coordinates(direction, 2)
+  proof dot_is_within(@axis, direction.left(), 2, 2)
+  @axis.along(direction.left())
 }
 
 pub fn Body.in_own_axes(self, position: Vector) -> Vector {

@@ -1,12 +1,15 @@
 // Where a load's bogies stand on a road that it can steer. ACCURACY.md shows that there's just one
 // place for the rear bogie, and that it moves forwards with the front one.
 
+part proofs/bogies
+
 import ./body { Body, Shape }
 import ./fixed { Area, Fixed, Fraction, area, ratio, whole }
 import ./load { Load }
 import ./profile { Stage, curvatures_between }
 import ./segment { Segment }
 import ./series { max_velocity }
+import ./sizes { product_is_within }
 import ./sway { Sway }
 import ./units { Metres, from_metres, is_wrapped, nanometre, reciprocal }
 import ./vector { Vector, dot_is_within }
@@ -129,6 +132,8 @@ fn Course.rear_of(self, station: Metres, front: Vector, spacing: Fixed) -> Rear 
   var at = segment.fraction_near(station - @load.spacing)
   while near - far > 1 and shortfall(chord, spacing) > allowance(spacing) {
     invariant is_within_spacing(chord, spacing)
+      and 0 <= far
+      and 0 <= near <= segment.fraction_near(station)
     decreases near - far
 
     if not (far < at < near) { at = far + (near - far) / 2 }
@@ -138,6 +143,7 @@ fn Course.rear_of(self, station: Metres, front: Vector, spacing: Fixed) -> Rear 
     at = newton_step(at, tried, velocity, spacing)
   }
 
+  proof comes_no_later(segment, near, station)
   Rear { station: segment.station_at(near), chord }
 }
 
@@ -162,6 +168,13 @@ fn share(part: Fixed, spacing: Metres) -> Fixed {
   claim never panics
   claim result.is_within(1)
 
+  proof product_is_within(
+    part.steps(),
+    reciprocal(spacing).steps(),
+    from_metres(spacing).steps(),
+    reciprocal(spacing).steps(),
+  )
+  proof reciprocal_is_no_more(spacing)
   part.times(reciprocal(spacing))
 }
 

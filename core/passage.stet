@@ -4,12 +4,14 @@
 // one so far, and is halved otherwise. So even the briefest touch can't be missed. ACCURACY.md
 // derives the bounds.
 
+part proofs/moments
+
 import ./course { Course }
 import ./fixed { Fixed }
 import ./sway { Sway }
 import ./target { Target }
 import ./units { Metres, nanometre, to_metres }
-import ./vector { Vector }
+import ./vector { Vector, stays_about_unit }
 import ./view { View }
 
 // A moment that's nearer than the best by less than this isn't worth looking for.
@@ -17,14 +19,59 @@ pub const slack: Metres = 0.00001
 
 data Stretch { from: View, to: View }
 
+// Whether a bound puts the body this far away or further, in each nanometre of the run.
+// - That the bounds themselves are never too high is only tested.
+pub spec fn keeps_away(course: Course, target: Target, distance: Metres) -> Bool {
+  view_at(course, target, course.first_station).distance >= distance and every station: Metres {
+    if course.first_station <= station < course.last_station {
+      is_settled(course, target, station, distance)
+    }
+  }
+}
+
+// The same, for the nanometre that starts at a station.
+spec fn is_settled(course: Course, target: Target, station: Metres, distance: Metres) -> Bool {
+  opaque
+  any stretch: Stretch {
+    stretch.is_on(course, target)
+      and stretch.has(station)
+      and stretch.is_beyond(course, target, distance)
+  }
+}
+
+spec fn Stretch.has(self, station: Metres) -> Bool {
+  @from.body.front_station <= station < @to.body.front_station
+}
+
+spec fn Stretch.is_on(self, course: Course, target: Target) -> Bool {
+  @is_sound() and is_seen(@from, course, target) and is_seen(@to, course, target)
+}
+
+// A stretch that's too short to halve is judged by its ends.
+spec fn Stretch.is_beyond(self, course: Course, target: Target, distance: Metres) -> Bool {
+  @is_sound()
+    and distance
+      <= if @length() <= 0.000000001 {
+        min(@from.distance, @to.distance)
+      } else {
+        @lower_bound(course, target)
+      }
+}
+
+// Whether it's the view from its own front station.
+pub spec fn is_seen(view: View, course: Course, target: Target) -> Bool {
+  opaque
+  course.has(view.body.front_station) and view == view_at(course, target, view.body.front_station)
+}
+
 // Stops early at a distance of `touch` or less. A good guess at the front station saves the work of
 // narrowing down closest approaches that are later beaten.
 pub fn closest(course: Course, target: Target, guess: Metres, touch: Metres) -> View {
   proved require course.has(guess)
   claim never panics
   claim terminates
-  claim result.is_sound() and course.has(result.body.front_station)
-  claim result == view_at(course, target, result.body.front_station)
+  claim result.is_sound() and is_seen(result, course, target)
+  claim result.distance <= touch or keeps_away(course, target, result.distance - slack)
 
   whole_run = Stretch {
     from: view_at(course, target, course.first_station),
@@ -34,17 +81,41 @@ pub fn closest(course: Course, target: Target, guess: Metres, touch: Metres) -> 
   var best = nearer(whole_run.nearer_end(), view_at(course, target, guess))
   var waiting: List<Stretch> = [whole_run]
   while best.distance > touch and waiting.pop() is some(stretch) {
-    if stretch.length() <= nanometre { continue }
-    if stretch.lower_bound(course, target) >= best.distance - slack { continue }
+    invariant best.is_sound()
+      and is_seen(best, course, target)
+      and best.distance <= whole_run.from.distance
+    invariant every each in waiting {
+      each.is_on(course, target) and best.distance <= each.nearer_end().distance
+    }
+
+    // Each nanometre is either settled, or in a stretch that's still waiting.
+    invariant every station: Metres {
+      if whole_run.has(station) {
+        is_settled(course, target, station, best.distance - slack) or is_waiting(waiting, station)
+      }
+    }
+
+    decreases work_left(waiting)
+
+    if stretch.length() <= nanometre
+        or stretch.lower_bound(course, target) >= best.distance - slack {
+      proof settles(stretch, course, target, best.distance - slack)
+      continue
+    }
 
     middle = view_at(course, target, stretch.middle())
     best = nearer(best, middle)
 
     // The half with the nearer end goes on top, since a good best lets more be set aside.
     (early, late) = (Stretch { ..stretch, to: middle }, Stretch { ..stretch, from: middle })
-    waiting.extend(
-      if stretch.to.distance < stretch.from.distance { [early, late] } else { [late, early] }
-    )
+    (below, top) = if stretch.to.distance < stretch.from.distance {
+      (early, late)
+    } else {
+      (late, early)
+    }
+
+    waiting.push(below)
+    waiting.push(top)
   }
 
   best
@@ -55,6 +126,7 @@ pub fn view_at(course: Course, target: Target, station: Metres) -> View {
   claim never panics
   claim terminates
   claim result.is_sound() and result.body.front_station == station
+  claim result.body == course.body_at(station)
 
   View.new(course.body_at(station), target)
 }
@@ -89,6 +161,7 @@ fn Stretch.lower_bound(self, course: Course, target: Target) -> Metres {
   on_ground = @gap_on_ground(direction, target) - sway.of_body(course.shape)
 
   own_direction = direction.in_axes(end.body.axis)
+  proof stays_about_unit(direction, own_direction, 1)
   on_board = min(
     @gap_on_board(own_direction, target.from, sway, course.load.spacing),
     @gap_on_board(own_direction, target.to, sway, course.load.spacing),
@@ -102,7 +175,7 @@ fn Stretch.lower_bound(self, course: Course, target: Target) -> Metres {
 fn Stretch.gap_on_ground(self, direction: Vector, target: Target) -> Fixed {
   proved require @is_sound() and direction.is_about_unit(1)
   claim never panics
-  claim result.is_within(1_003_000_000)
+  claim result.is_within(1_020_000_000)
 
   min(
     min(@from.body.gap_along(direction, target.from), @from.body.gap_along(direction, target.to)),
