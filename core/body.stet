@@ -101,11 +101,7 @@ pub fn Body.heading(self, guess: Fixed) -> Fixed {
   claim is_wrapped(result)
 
   var heading = guess
-  for _ in 0..5 {
-    invariant is_wrapped(heading)
-
-    heading = wrap_angle(heading + @sine_from(heading))
-  }
+  for _ in 0..5 { heading = wrap_angle(heading + @sine_from(heading)) }
 
   heading
 }
@@ -118,7 +114,6 @@ fn Body.sine_from(self, heading: Fixed) -> Fixed {
 
   direction = direction_of(heading)
   proof length_limits_coordinates(direction, 2)
-  proof dot_is_within(@axis, direction.left(), 2, 2)
   @axis.along(direction.left())
 }
 
@@ -136,7 +131,6 @@ pub fn Body.on_ground(self, point: Vector) -> Vector {
   claim never panics
   claim result.is_near_grid()
 
-  proof dot_is_within(point, point, 2_000, 2_000)
   offset = point.out_of_axes(@axis)
   proof length_limits_coordinates(offset, 3_000)
   @front.plus(offset)

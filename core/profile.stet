@@ -37,8 +37,6 @@ pub fn curvatures_between(stages: [Stage], from: Metres, to: Metres) -> Curvatur
   first = stages[..stages.size - 1].partition_point(stage => stage.end <= from)
   var found = stages[first].between(from, to)
   for stage in stages[first + 1..] {
-    invariant found.are_sound()
-
     if stage.start >= to { break }
     found = found.union(stage.between(from, to))
   }

@@ -23,11 +23,7 @@ pub fn View.new(body: Body, target: Target) -> View {
   var point = body.nearest_to(target.from)
   if not target.is_pole() {
     point = nearer(point, body.nearest_to(target.to), target)
-    for corner in body.corners() {
-      invariant point.is_near_grid()
-
-      point = nearer(point, corner, target)
-    }
+    for corner in body.corners() { point = nearer(point, corner, target) }
 
     if crossing(body, target) is some(crossed) { point = nearer(point, crossed, target) }
   }

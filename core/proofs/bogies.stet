@@ -18,7 +18,5 @@ proof fn reciprocal_is_no_more(length: Metres) {
   claim from_metres(length).steps() * reciprocal(length).steps() <= 1 << 192
 
   (a, b) = (from_metres(length).steps(), reciprocal(length).steps())
-  prove a * 1_000_000_000 <= length.units * (1 << 96)
-  prove 0 <= b and b * length.units <= 1_000_000_000 * (1 << 96)
   mul_monotonic(a * 1_000_000_000, length.units * (1 << 96), b)
 }

@@ -98,14 +98,10 @@ pub proof fn reach_is_limited(vector: Vector, direction: Vector) {
   most = scale + (scale >> 6)
   root_is_within(direction.x.steps(), direction.y.steps(), most)
   root_is_within(direction.y.steps(), direction.x.steps(), most)
-  product_is_within(vector.x.steps(), direction.x.steps(), 501_000_000 * scale, most)
-  product_is_within(vector.y.steps(), direction.y.steps(), 501_000_000 * scale, most)
 }
 
 // Changing axes keeps a vector about a unit long.
 pub proof fn stays_about_unit(before: Vector, after: Vector, changes: Int) {
   require 0 <= changes <= 2, before.is_about_unit(changes), after.is_hardly_longer_than(before)
   claim after.is_about_unit(changes + 1)
-
-  length_limits_coordinates(after, 2)
 }
