@@ -1,7 +1,7 @@
 # Notes
 
 ## Open questions
-None.
+- **Is a load's error bound at most 0.1 mm on every road of up to 10,000 km?** It grows with the number of pieces, as the road's own does, so that's only promised up to 2^32 series. Such a road would take over a terabyte, and I've taken that to be out of reach.
 
 ## Rules that must always hold
 1. My road has no gaps: each piece begins on exactly the coordinates where the previous one ends.
@@ -29,9 +29,7 @@ None.
 - A side is as the driver sees it. An obstacle on the road's line, or straight beyond an end of it, is `:in_line`.
 
 ## Other rules for loads
-- A load has a width of 0 to 50 m, a bogie spacing of 1 to 200 m, and front and rear overhangs of 0 to 200 m. A refusal names the first of those that's at fault.
-- Its body is a solid rectangle on the axis through both bogies. The rear bogie is at the nearest station behind the front one that's the spacing away in a straight line.
-- The run goes from the rear bogie at the road's start to the front bogie at its end, both included. Its first front station is rounded up to a nanometre. The body may hang over the road's ends and the grid's edge.
-- A road is refused for a load at its first piece with a radius under three fifths of the spacing, and otherwise if it has no place for both bogies. A straight that's exactly as long as the spacing has one.
-- A load's distance is the least over the whole run. An obstacle is clear just when that exceeds the margin plus the load's error bound, which is at most 0.1 mm on a road of up to 10,000 km.
-- A body that touches an obstacle at all is at distance zero. So that no touch is missed, a miss by less than the error bound may be given as zero too. The shared point is then on the obstacle.
+- A run's first front station is rounded up to a nanometre. A straight that's exactly as long as the spacing has one placing.
+- A spiral is judged by the radius at each of its ends, however short it is.
+- A negative margin is reported before an obstacle that's off the grid, as it is for a road.
+- At distance zero, the shared point is on the obstacle, and within the error bound of the body. The placing is one at which they touch, or all but touch, and needn't be the first or the deepest.

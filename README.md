@@ -1,5 +1,5 @@
 # spirals
-A Stet package that tells a route assessor how close a road comes to poles and walls. It chains straights, arcs and clothoid spirals, and sums their series in 128-bit fixed point. It uses no floats, so its answers are the same on every machine.
+A Stet package that tells a route assessor how close a road, or the whole body of a long load on it, comes to poles and walls. It chains straights, arcs and clothoid spirals, and sums their series in 128-bit fixed point. It uses no floats, so its answers are the same on every machine.
 
 Add it to your project with `stet add PATH/TO/THIS/FOLDER roads/spirals`.
 
@@ -33,12 +33,48 @@ That prints `3.328747324 m away, clear: false`. demo/main.stet is a longer examp
 
 - Lengths are `Metres`, exact decimals with nine places. `Metres.read(text)` reads one from a survey file.
 - Headings are `Radians`, anticlockwise from the x axis. They aren't compass bearings.
-- Distances are from the line that the pieces describe. **Your margin has to cover the load's half-width and swing, the obstacle's thickness, and the survey's own error.**
+- A road's distances are from the line that the pieces describe. **Your margin has to cover the load's half-width and swing, the obstacle's thickness, and the survey's own error.** A `Run`, below, allows for the first two.
 - The error bound doesn't cover *where* a closest approach is. Any place whose distance is within the bound of the least may be given. Where a wall just touches a bend of 1 km radius, that can be most of a millimetre along the road.
 - A curve is too tight if a radius is under 1 mm, or under 1/9,000 of the piece's length. Coordinates run to 250,000 km each way.
 
+## A long load
+A long load cuts inside a bend, and its tail swings outside. A `Run` measures from its whole body, at every moment of its journey.
+
+```stet
+import roads/spirals { Load, Piece, Point, Pose, Road, Run }
+
+fn main() {
+  start = Pose { point: Point { x: 0, y: 0 }, heading: 0 }
+  road = Road.new(start, [Piece.arc(150, :left(50))])
+  girder = Load.new(width: 3, spacing: 40, front_overhang: 5, rear_overhang: 10)
+  run = Run.new(road, girder)
+
+  // The pole is 10 m from the line, but the girder cuts inside the bend.
+  pole = run.clearance(:pole(Point { x: 40, y: 50 }), 5)
+  Console.print("{pole.distance} m away, clear: {pole.is_clear}")
+}
+```
+
+That prints `4.325757186 m away, clear: false`.
+
+| Call | What it returns |
+|-|-|
+| `Load.new(width, spacing, front_overhang, rear_overhang)` | A load. It fails with a `BadDimension` that names the first one outside its limits. |
+| `Run.new(road, load)` | The load's run along the road, which it borrows. Make one for a whole survey. It fails with `:cannot_steer(piece)` or `:too_short`. |
+| `run.placing_at(front_station)` | The rear bogie's station, the axis's heading and the four corners, or none outside the run. |
+| `run.clearance(obstacle, margin)` | The least distance over the whole run, a placing at which it occurs, the nearest points of the body and the obstacle there, and whether the distance exceeds the margin plus the load's error bound. |
+| `run.first_station`, `run.last_station` | The front bogie's stations, from when the rear one is at the road's start to the road's end. |
+| `run.error_bound` | The most that a distance, a corner or a rear station can be wrong by. It's 0.02 mm for any real road, and at most 0.1 mm for a road of up to 10,000 km that fits in a terabyte of memory. |
+
+- **The width is from 0 to 50 m, the bogie spacing from 1 to 200 m, and each overhang from 0 to 200 m.**
+- **No piece may have a radius under three fifths of the spacing,** and the road needs a place for both bogies.
+- The body is a solid rectangle, centred on the straight axis through both bogies. They stand on the road's line, the spacing apart in a straight line. The body may hang over the road's ends and the grid's edge.
+- A body that touches, crosses or covers an obstacle is at distance zero, and the two points are then the same. A miss by less than the error bound may be given as zero too.
+- Any placing whose distance is within the bound of the least may be given, but always the same one.
+- Your margin still has to cover the obstacle's thickness, and the survey's own error.
+
 ## What's proved
-**No crashes.** `Road.new`, `pose_at`, `nearest`, `nearest_on` and `clearance` always finish, and never overflow or panic, whatever they're given. That doesn't cover running out of memory, or say how long they take.
+**No crashes.** `Road.new`, `pose_at`, `nearest`, `nearest_on` and `clearance`, and for a load `Run.new`, `placing_at` and `clearance`, always finish, and never overflow or panic, whatever they're given. That doesn't cover running out of memory, or say how long they take.
 
 **The road is laid as it was asked for.**
 - It starts at station 0 on the given pose, with the heading brought within -pi to pi. Each span is exactly as long as its piece, and the last ends at the road's length.
@@ -57,14 +93,26 @@ That prints `3.328747324 m away, clear: false`. demo/main.stet is a longer examp
 - No road is built from a piece that's too tight, and no other piece is refused as too tight. A road that's refused for having no pieces, a piece of no length or too great a length really has that fault. Which roads are refused for leaving the grid is only tested, and a curve within 256 m of its edge may be.
 - A question is refused just when its obstacle is off the grid, its piece doesn't exist or its margin is negative, and the reason that's given is a true one. The point that's named is the first end that's off the grid.
 
+**Loads.**
+- A load is refused just when a dimension is outside its limits, and the first such one is named.
+- A road is refused as one that the load can't steer just when a radius is under three fifths of the spacing, and the first such piece is named. Otherwise it's too short if it's shorter than the spacing, and accepted if it's a fifth longer or more. Between those, and for just where the run begins, the answer is only tested.
+- `placing_at` answers for just the stations from `first_station` to `last_station`. Where it puts the body is only tested.
+- A clearance's placing is the one that `placing_at` gives, and its distance is the one that's measured there, or zero if that's under the error bound. The measuring is only tested.
+- Unless the distance is zero, a bound puts the body at least that far away, less 0.01 mm, in every nanometre of the run. A stretch that's only a nanometre long is judged by its ends. *That the bounds are never too high is argued in ACCURACY.md by hand, and only tested.*
+- An obstacle is called clear exactly when the distance exceeds the margin plus the load's error bound. It's refused for just the same reasons as by a road's `clearance`.
+- The load's error bound is at most 0.1 mm on a road of up to 10,000 km and 2^32 series. That it's enough is argued by hand, and tested.
+
 **Arithmetic.** No series has more than 32 terms to sum. A search makes several evaluations, and their number has no proved limit. Each fixed-point product and square root is the exact one, rounded down.
 
 ## What's only tested
 - That positions and distances are within the error bound of the true curve's, and that `side` and `obstacle_point` are right. The tests compare the package with 80-digit reference values, and with a plain version on random roads.
 - The search's two bounds, on sizes from a nanometre to the whole grid, and around centres of curvature.
-- That the digits are the same everywhere. tests/digits.tests pins 3,000 drawn answers, and which of several equally near places is given.
+- That a load's placings, distances and nearest points are within its error bound, and that a touch gives zero. The tests compare them with a plain version, on random loads and roads as tight as they can steer, and try the limits on sway and the search's bound directly.
+- That the digits are the same everywhere. tests/digits.tests pins 3,000 drawn answers for roads and 300 for loads, and which of several equally near places is given.
 
-`stet test --scripts` also checks those digits in optimized, Wasm and JavaScript builds, and builds a road of 9 million km, which takes 3 GB.
+`stet test --scripts` also checks those digits in optimized, Wasm and JavaScript builds, assesses a load against 10,000 obstacles, and builds a road of 9 million km, which takes 3 GB.
 
 ## Speed
 bench/main.stet times a route of 1,000 km and 10,000 pieces. On one core of a Xeon, building it takes about 60 ms, a pose 0.3 µs, a pole 4 µs and a wall 13 µs. A wall that's many kilometres long takes time in proportion to the road in and around the rectangle that it's the diagonal of, which is up to 40 ms on that route. Build it with `stet build bench/main.stet -o tmp/bench`.
+
+For a load with bogies 40 m apart, starting a run takes 2 ms, a placing 70 µs, and a pole or a short wall 0.5 ms, so a survey of 10,000 takes about 5 s. The longest loads on the most winding routes take up to 20 s. A wall of 10 km beside a straight takes under a millisecond. A search is slowest where the distance stays level while the curvature keeps jumping: with a nanometre of the tightest bend every 10 m of that straight, the wall takes from 15 s to 2 minutes.
