@@ -61,3 +61,17 @@ test "no point on the ground strays further than the driver can see it sway" (se
     check_strays(places, sway.of_point(places[0], places[steps], load.spacing), rounding)
   }
 }
+
+// Random roads seldom have the sharpest swing, where a bogie meets a bend that reverses.
+test "no corner strays too far on the tightest reverse bend" {
+  start = Pose { point: Point { x: 0, y: 0 }, heading: 0 }
+  between = Piece.arc(each(0.1, 0.4, 2), :right(0.6))
+  road = Road.new(start, [Piece.arc(2, :left(0.6)), between, Piece.arc(2, :left(0.6))])
+  run = Run.new(road, Load.new(0, 1, 200, 200))
+  for centimetres in 190..400 {
+    station = Metres(centimetres).div(100, :down)
+    bodies = List.filled_by(steps + 1, step => run.course.body_at(station + Metres(0.001) * step))
+    sway = try run.course.sway_between(bodies[0], bodies[steps])
+    check_strays(bodies.map(body => body.corners()[2]), sway.of_body(run.course.shape), 0.000000001)
+  }
+}
