@@ -115,4 +115,4 @@ That prints `4.325757186 m away, clear: false`.
 ## Speed
 bench/main.stet times a route of 1,000 km and 10,000 pieces. On one core of a Xeon, building it takes about 60 ms, a pose 0.3 µs, a pole 4 µs and a wall 13 µs. A wall that's many kilometres long takes time in proportion to the road in and around the rectangle that it's the diagonal of, which is up to 40 ms on that route. Build it with `stet build bench/main.stet -o tmp/bench`.
 
-For a load with bogies 40 m apart, starting a run takes 2 ms, a placing 70 µs, and a pole or a short wall 0.5 ms, so a survey of 10,000 takes about 5 s. The longest loads on the most winding routes take up to 20 s. A wall of 10 km beside a straight takes under a millisecond. A search is slowest where the distance stays level while the curvature keeps jumping: with a nanometre of the tightest bend every 10 m of that straight, the wall takes from 15 s to 2 minutes.
+For a load with bogies 40 m apart, starting a run takes 2 ms, a placing 70 µs, and a pole or a short wall 0.5 ms, so a survey of 10,000 takes about 5 s. The slowest survey that was tried, with a load of 600 m on a route that weaves every 40 m, took 18 s. A wall of 10 km beside a straight takes under a millisecond. A search is slowest where the distance stays level while the curvature keeps jumping: with a nanometre of the tightest bend every 10 m of that straight, the wall takes from 15 s to 2 minutes.
