@@ -63,7 +63,7 @@ test "no point on the ground strays further than the driver can see it sway" (se
 }
 
 // Random roads seldom have the sharpest swing, where a bogie meets a bend that reverses.
-test "no corner strays too far on the tightest reverse bend" {
+test "neither a corner nor the heading strays too far on the tightest reverse bend" {
   start = Pose { point: Point { x: 0, y: 0 }, heading: 0 }
   between = Piece.arc(each(0.1, 0.4, 2), :right(0.6))
   road = Road.new(start, [Piece.arc(2, :left(0.6)), between, Piece.arc(2, :left(0.6))])
@@ -73,5 +73,10 @@ test "no corner strays too far on the tightest reverse bend" {
     bodies = List.filled_by(steps + 1, step => run.course.body_at(station + Metres(0.001) * step))
     sway = try run.course.sway_between(bodies[0], bodies[steps])
     check_strays(bodies.map(body => body.corners()[2]), sway.of_body(run.course.shape), 0.000000001)
+
+    // A corner's limit has other terms, which could hide a wobble that's too low.
+    headings = [0, steps / 2, steps].map(step => run.course.heading_of(bodies[step]))
+    stray = units.wrap_angle(headings[0] + headings[2] - headings[1] * 2) / 2
+    expect stray.abs() <= sway.wobble + units.from_radians(0.000000000001)
   }
 }

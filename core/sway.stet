@@ -19,7 +19,7 @@ pub type Sway {
   turn: Fixed,
 
   // The most that the axis's heading can stray from turning steadily. It's zero on an arc.
-  wobble: Fixed,
+  pub readonly wobble: Fixed,
 }
   claim @length >= 0 and @length.is_within(4_096)
   claim 0 <= @turn <= one / 2 and 0 <= @wobble <= one / 4
