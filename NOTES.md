@@ -1,7 +1,7 @@
 # Notes
 
 ## Open questions
-- **Is a load's error bound at most 0.1 mm on every road of up to 10,000 km?** It grows with the number of pieces, as the road's own does, so that's only promised up to 2^32 series. Such a road would take over a terabyte, and I've taken that to be out of reach.
+- **May an entry say clear when only rounding takes its figure past the margin?** I've taken it that it may not. At a margin of 2.5008, a pole 2.5005 m away has the figure 2.501, so the ticket for entries would call it clear, though it's inside the margin. Rules 2 and 8 forbid that, so it's `2.501 m, not clear`, which can't be checked by eye. On a real road, that never happens with a margin in whole millimetres. Refusing finer margins, or rounding figures down, would make every entry checkable by eye, but the ticket rules out both.
 
 ## Rules that must always hold
 1. My road has no gaps: each piece begins on exactly the coordinates where the previous one ends.
@@ -14,6 +14,8 @@
 8. An obstacle is called clear of my load only if every part of the body stays further than my margin from it, at every moment of the run, however brief.
 9. A load's distance is never further from the truth than its error bound.
 10. Questions about a load give the same digits on every machine, and never panic or run forever.
+11. An entry never says clear beside a figure that isn't more than my margin.
+12. An entry's figure is never more than half a millimetre from the distance that `clearance` gives, and its text shows just that figure and its verdict.
 
 ## Other rules
 - Memory grows with how far a road turns, and has no cap. 30 of the tightest arcs, 270 m in all, take 1 GB.
@@ -33,3 +35,7 @@
 - A spiral is judged by the radius at each of its ends, however short it is.
 - A negative margin is reported before an obstacle that's off the grid, as it is for a road.
 - At distance zero, the shared point is on the obstacle, and within the error bound of the body. The placing is one at which they touch, or all but touch, and needn't be the first or the deepest.
+
+## Other rules for entries
+- The figure is the distance that `clearance` gives, rounded to the nearest millimetre. Half a millimetre rounds up.
+- An entry is clear just when its figure is more than the margin and `clearance` calls the obstacle clear.
