@@ -4,7 +4,7 @@
 
 pub module
 
-part runs, proofs/layout, proofs/ties
+part runs, entries, proofs/layout, proofs/ties
 
 import ./core/body { Body }
 import ./core/bounds { Tree }

@@ -1,0 +1,64 @@
+// Worked cases for report entries, as a caller sees them.
+
+import spirals { Entry, Metres, Obstacle, Piece, Point, Pose, Road }
+
+fn point(x: Metres, y: Metres) -> Point { Point { x, y } }
+fn pole(x: Metres, y: Metres) -> Obstacle { :pole(point(x, y)) }
+
+fn road_of(pieces: [Piece]) -> Road { Road.new(Pose { point: point(0, 0), heading: 0 }, pieces) }
+
+const straight = [Piece.straight(200)]
+const arc = [Piece.arc(150, :left(50))]
+
+fn from_line(pieces: [Piece], obstacle: Obstacle, margin: Metres) -> Text {
+  "{road_of(pieces).entry(obstacle, margin)}"
+}
+
+test from_line {
+  straight, pole(100, 4), 3.5                         => "4.000 m, clear"
+  straight, pole(100, 4), 4                           => "4.000 m, not clear"
+  straight, pole(100, 2.5004), 2.5                    => "2.500 m, not clear"
+  straight, pole(100, 2.500499999), 2.5               => "2.500 m, not clear"
+  straight, pole(100, 2.5005), 2.5                    => "2.501 m, clear"
+  straight, pole(100, 2.499), 2.5                     => "2.499 m, not clear"
+  straight, pole(100, 9.9996), 5                      => "10.000 m, clear"
+  straight, pole(100, -1234.5), 5                     => "1234.500 m, clear"
+  straight, :wall(point(100, -10), point(100, 10)), 0 => "0.000 m, not clear"
+  straight, pole(100, 0.0004), 0                      => "0.000 m, not clear"
+  straight, pole(100, 0.05), 0                        => "0.050 m, clear"
+  arc, pole(46, 50), 2                                => "4.000 m, clear"
+}
+
+test "an entry gives its figure, its verdict and the closest approach as values" {
+  margin: Metres = each(3.5, 4)
+  entry = road_of(straight).entry(pole(100, 4), margin)
+  expect entry.figure == 4 and entry.is_clear == (margin == 3.5)
+  expect entry.nearest.side == :left and entry.nearest.station == 100
+  expect road_of(straight).entry(pole(100, 9.9996), 5).figure == 10
+}
+
+test "a clearance keeps its own digits and verdict" {
+  found = road_of(straight).clearance(pole(100, 2.5004), 2.5)
+  expect found.nearest.distance == 2.5004 and found.is_clear
+}
+
+fn line_at_fine_margin(margin: Metres) -> Text { from_line(straight, pole(100, 2.5005), margin) }
+
+// Rounding up never clears an obstacle. The error bound is 0.000000002.
+test line_at_fine_margin {
+  2.500499997 => "2.501 m, clear"
+  2.500499998 => "2.501 m, not clear"
+  2.5005      => "2.501 m, not clear"
+  2.5008      => "2.501 m, not clear"
+}
+
+test "a fine margin isn't rounded" {
+  expect from_line(straight, pole(100, 2.5004), 2.499999999) == "2.500 m, clear"
+  expect from_line(straight, pole(100, 2.5004), 2.5002) == "2.500 m, not clear"
+}
+
+test "an entry from the line is refused as a clearance is" {
+  expect from_line(arc, pole(each(46, 250_000_001), 0), -0.001) fails :negative_margin
+  expect from_line(arc, pole(250_000_001, 0), 1) fails :off_grid(named)
+    and named == point(250_000_001, 0)
+}
