@@ -22,6 +22,34 @@ pub fn Road.entry(self, obstacle: Obstacle, margin: Metres) -> Entry fails Query
   Entry { figure, is_clear: verdict_on(figure, margin, found.is_clear), nearest: found.nearest }
 }
 
+// How close a load's whole run comes to an obstacle. It prints as an Entry does, and its placing
+// and points are a LoadClearance's.
+pub type LoadEntry {
+  // The distance, to the nearest millimetre.
+  pub readonly figure: Metres,
+  pub readonly is_clear: Bool,
+  pub readonly placing: Placing,
+  pub readonly body_point: Point,
+  pub readonly obstacle_point: Point,
+}
+
+LoadEntry is Shown {
+  fn text(self) -> Text { entry_text(@figure, @is_clear) }
+}
+
+// The same as a road's entry, but measured from the whole body, all through the run.
+pub fn Run.entry(self, obstacle: Obstacle, margin: Metres) -> LoadEntry fails QueryError {
+  found = @clearance(obstacle, margin)
+  figure = figure_of(found.distance)
+  LoadEntry {
+    figure,
+    is_clear: verdict_on(figure, margin, found.is_clear),
+    placing: found.placing,
+    body_point: found.body_point,
+    obstacle_point: found.obstacle_point,
+  }
+}
+
 fn figure_of(distance: Metres) -> Metres {
   distance.round(3, :half_up) else panic("a distance is no longer than the grid's diagonal")
 }

@@ -1,6 +1,6 @@
 // Worked cases for report entries, as a caller sees them.
 
-import spirals { Entry, Metres, Obstacle, Piece, Point, Pose, Road }
+import spirals { Load, Metres, Obstacle, Piece, Point, Pose, Road, Run }
 
 fn point(x: Metres, y: Metres) -> Point { Point { x, y } }
 fn pole(x: Metres, y: Metres) -> Obstacle { :pole(point(x, y)) }
@@ -60,5 +60,46 @@ test "a fine margin isn't rounded" {
 test "an entry from the line is refused as a clearance is" {
   expect from_line(arc, pole(each(46, 250_000_001), 0), -0.001) fails :negative_margin
   expect from_line(arc, pole(250_000_001, 0), 1) fails :off_grid(named)
+    and named == point(250_000_001, 0)
+}
+
+fn girder() -> Load { Load.new(3, 40, 5, 10) }
+
+fn from_load(pieces: [Piece], obstacle: Obstacle, margin: Metres) -> Text {
+  road = road_of(pieces)
+  "{Run.new(road, girder()).entry(obstacle, margin)}"
+}
+
+test from_load {
+  arc, pole(46, 50), 2                          => "0.000 m, not clear"
+  arc, pole(40, 50), 4.325                      => "4.326 m, clear"
+  arc, pole(40, 50), 4.326                      => "4.326 m, not clear"
+  arc, :wall(point(58, 0), point(58, 100)), 1.5 => "1.967 m, clear"
+  straight, pole(100, 4.0004), 2.5              => "2.500 m, not clear"
+  straight, pole(100, 4.0005), 2.5              => "2.501 m, clear"
+}
+
+test "a load's entry has the placing and the points that its clearance gives" {
+  road = road_of(arc)
+  run = Run.new(road, girder())
+  obstacle = each(pole(40, 50), pole(46, 50), :wall(point(58, 0), point(58, 100)))
+  margin: Metres = each(1.5, 4.325, 4.326)
+  (entry, found) = (run.entry(obstacle, margin), run.clearance(obstacle, margin))
+  expect entry.placing == found.placing
+  expect entry.body_point == found.body_point and entry.obstacle_point == found.obstacle_point
+}
+
+fn load_at_fine_margin(margin: Metres) -> Text { from_load(straight, pole(100, 4.0005), margin) }
+
+// The body passes 2.5005 away, and the error bound is 0.000020008.
+test load_at_fine_margin {
+  2.500479991 => "2.501 m, clear"
+  2.500479992 => "2.501 m, not clear"
+  2.5008      => "2.501 m, not clear"
+}
+
+test "an entry from a load is refused as a clearance is" {
+  expect from_load(arc, pole(each(46, 250_000_001), 0), -0.001) fails :negative_margin
+  expect from_load(arc, pole(250_000_001, 0), 1) fails :off_grid(named)
     and named == point(250_000_001, 0)
 }
