@@ -103,3 +103,15 @@ test "an entry from a load is refused as a clearance is" {
   expect from_load(arc, pole(250_000_001, 0), 1) fails :off_grid(named)
     and named == point(250_000_001, 0)
 }
+
+test "an entry right across the grid, against the least margin and the greatest" {
+  edge = spirals.max_coordinate
+  road = Road.new(Pose { point: point(edge - 200, edge), heading: 0 }, straight)
+  run = Run.new(road, Load.new(50, 200, 200, 200))
+  opposite = pole(-edge, -edge)
+  expect road.entry(opposite, 0).text() == "707106639.765 m, clear"
+  expect run.entry(opposite, 0).text() == "707106480.666 m, clear"
+
+  greatest = Metres.units(Int.max_value())
+  expect not road.entry(opposite, greatest).is_clear and not run.entry(opposite, greatest).is_clear
+}
