@@ -9,14 +9,52 @@ pub type Entry {
   pub readonly is_clear: Bool,
   pub readonly nearest: Nearest,
 }
+  claim is_whole_millimetres(@figure)
 
 Entry is Shown {
-  fn text(self) -> Text { entry_text(@figure, @is_clear) }
+  fn text(self) -> Text {
+    claim never panics
+    claim shows(result, @figure, @is_clear)
+
+    entry_text(@figure, @is_clear)
+  }
 }
 
 // An obstacle's entry. It's clear if its figure is more than the margin, unless `clearance` says
 // that it isn't clear.
 pub fn Road.entry(self, obstacle: Obstacle, margin: Metres) -> Entry fails QueryError {
+  claim never panics
+  claim terminates
+  claim if margin < 0 {
+    fails :negative_margin
+  } else if not obstacle.is_on_grid() {
+    fails :off_grid(point) and point == obstacle.stray_end()
+  } else {
+    succeeds
+  }
+
+  claim if succeeds {
+    any Road.clearance(road, asked, at) returned found {
+      identical(road, self)
+        and asked == obstacle
+        and at == margin
+        and result.nearest == found.nearest
+        and is_figure_for(result.figure, found.nearest.distance)
+        and result.is_clear == (result.figure > margin and found.is_clear)
+    }
+  }
+
+  // No entry clears an obstacle that might be within the margin, however its figure was rounded.
+  claim if succeeds and result.is_clear {
+    result.nearest.distance > margin + @error_bound
+      and @keeps_away(0, @segments.size, obstacle, margin + @error_bound)
+  }
+
+  // With a margin in whole millimetres, anyone can check the verdict by eye.
+  claim if succeeds and is_whole_millimetres(margin) and @error_bound < 0.0005 {
+    result.is_clear == (result.figure > margin)
+  }
+
   found = @clearance(obstacle, margin)
   figure = figure_of(found.nearest.distance)
   Entry { figure, is_clear: verdict_on(figure, margin, found.is_clear), nearest: found.nearest }
@@ -32,13 +70,51 @@ pub type LoadEntry {
   pub readonly body_point: Point,
   pub readonly obstacle_point: Point,
 }
+  claim is_whole_millimetres(@figure)
 
 LoadEntry is Shown {
-  fn text(self) -> Text { entry_text(@figure, @is_clear) }
+  fn text(self) -> Text {
+    claim never panics
+    claim shows(result, @figure, @is_clear)
+
+    entry_text(@figure, @is_clear)
+  }
 }
 
 // The same as a road's entry, but measured from the whole body, all through the run.
 pub fn Run.entry(self, obstacle: Obstacle, margin: Metres) -> LoadEntry fails QueryError {
+  claim never panics
+  claim terminates
+  claim if margin < 0 {
+    fails :negative_margin
+  } else if not obstacle.is_on_grid() {
+    fails :off_grid(point) and point == obstacle.stray_end()
+  } else {
+    succeeds
+  }
+
+  claim if succeeds {
+    any Run.clearance(run, asked, at) returned found {
+      identical(run, self)
+        and asked == obstacle
+        and at == margin
+        and result.placing == found.placing
+        and result.body_point == found.body_point
+        and result.obstacle_point == found.obstacle_point
+        and is_figure_for(result.figure, found.distance)
+        and result.is_clear == (result.figure > margin and found.is_clear)
+    }
+  }
+
+  // No entry clears an obstacle that the body might bring within the margin, at any moment.
+  claim if succeeds and result.is_clear {
+    passage.keeps_away(@course, Target.new(obstacle), margin + 0.00001)
+  }
+
+  claim if succeeds and is_whole_millimetres(margin) and @error_bound < 0.0005 {
+    result.is_clear == (result.figure > margin)
+  }
+
   found = @clearance(obstacle, margin)
   figure = figure_of(found.distance)
   LoadEntry {
@@ -48,6 +124,21 @@ pub fn Run.entry(self, obstacle: Obstacle, margin: Metres) -> LoadEntry fails Qu
     body_point: found.body_point,
     obstacle_point: found.obstacle_point,
   }
+}
+
+spec fn is_whole_millimetres(length: Metres) -> Bool {
+  length >= 0 and length.units % 1_000_000 == 0
+}
+
+// Whether it's the nearest whole millimetre, or the greater of two that are equally near.
+spec fn is_figure_for(figure: Metres, distance: Metres) -> Bool {
+  is_whole_millimetres(figure) and distance - 0.0005 < figure <= distance + 0.0005
+}
+
+// Whether the text is just this figure, in metres with three decimals, and this verdict.
+spec fn shows(text: Str, figure: Metres, is_clear: Bool) -> Bool {
+  verdict = if is_clear { " m, clear" } else { " m, not clear" }
+  text == fixed_point_text(figure.units / 1_000_000, 3) + verdict
 }
 
 fn figure_of(distance: Metres) -> Metres {
