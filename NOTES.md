@@ -35,7 +35,3 @@
 - A spiral is judged by the radius at each of its ends, however short it is.
 - A negative margin is reported before an obstacle that's off the grid, as it is for a road.
 - At distance zero, the shared point is on the obstacle, and within the error bound of the body. The placing is one at which they touch, or all but touch, and needn't be the first or the deepest.
-
-## Other rules for entries
-- The figure is the distance that `clearance` gives, rounded to the nearest millimetre. Half a millimetre rounds up.
-- An entry is clear just when its figure is more than the margin and `clearance` calls the obstacle clear.

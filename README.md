@@ -73,8 +73,37 @@ That prints `4.325757186 m away, clear: false`.
 - Any placing whose distance is within the bound of the least may be given, but always the same one.
 - Your margin still has to cover the obstacle's thickness, and the survey's own error.
 
+## Report entries
+An entry gives an obstacle's distance in whole millimetres, with a verdict that goes by that figure.
+
+```stet
+import roads/spirals { Load, Obstacle, Piece, Point, Pose, Road, Run }
+
+fn main() {
+  start = Pose { point: Point { x: 0, y: 0 }, heading: 0 }
+  road = Road.new(start, [Piece.arc(150, :left(50))])
+  run = Run.new(road, Load.new(width: 3, spacing: 40, front_overhang: 5, rear_overhang: 10))
+
+  pole = Obstacle.pole(Point { x: 40, y: 50 })
+  Console.print("From the line: {road.entry(pole, 5)}")
+  Console.print("From the load: {run.entry(pole, 5)}")
+}
+```
+
+That prints `From the line: 10.000 m, clear` and `From the load: 4.326 m, not clear`.
+
+| Call | What it returns |
+|-|-|
+| `road.entry(obstacle, margin)` | The `figure`, `is_clear`, and the `nearest` that `road.clearance` gives. |
+| `run.entry(obstacle, margin)` | The `figure`, `is_clear`, and the `placing`, `body_point` and `obstacle_point` that `run.clearance` gives. |
+| `entry.text()` or `"{entry}"` | The figure in metres, with three decimals and no thousands separators, and the verdict. |
+
+- The figure is a `Metres`. It's the clearance's distance, rounded to the nearest millimetre, and half a millimetre rounds up.
+- An entry is clear when its figure is more than the margin. At a margin of 2.5, a pole 2.5004 m away is `2.500 m, not clear`, though `clearance` calls it clear.
+- **Rounding up never clears an obstacle that `clearance` doesn't.** At a margin of 2.5008, a pole 2.5005 m away is `2.501 m, not clear`. Give margins in whole millimetres, and on any real road the figure alone decides.
+
 ## What's proved
-**No crashes.** `Road.new`, `pose_at`, `nearest`, `nearest_on` and `clearance`, and for a load `Run.new`, `placing_at` and `clearance`, always finish, and never overflow or panic, whatever they're given. That doesn't cover running out of memory, or say how long they take.
+**No crashes.** `Road.new`, `pose_at`, `nearest`, `nearest_on`, `clearance` and `entry`, and for a load `Run.new`, `placing_at`, `clearance` and `entry`, always finish, and never overflow or panic, whatever they're given. That doesn't cover running out of memory, or say how long they take.
 
 **The road is laid as it was asked for.**
 - It starts at station 0 on the given pose, with the heading brought within -pi to pi. Each span is exactly as long as its piece, and the last ends at the road's length.
@@ -101,6 +130,11 @@ That prints `4.325757186 m away, clear: false`.
 - Unless the distance is zero, a bound puts the body at least that far away, less 0.01 mm, in every nanometre of the run. A stretch that's only a nanometre long is judged by its ends. *That the bounds are never too high is argued in ACCURACY.md by hand, and only tested.*
 - An obstacle is called clear exactly when the distance exceeds the margin plus the load's error bound. It's refused for just the same reasons as by a road's `clearance`.
 - The load's error bound is at most 0.1 mm on a road of up to 10,000 km and 2^32 series. That it's enough is argued by hand, and tested.
+
+**Entries,** from the line and from a load.
+- The figure is the whole millimetre that's nearest to the clearance's distance, or the greater of two that tie. The closest approach and the refusals are the clearance's own.
+- An entry is clear exactly when its figure is more than the margin and the clearance is clear too. If the margin is in whole millimetres, and the error bound is under half of one, that's exactly when the figure is more than the margin.
+- Its text is just the figure, with three decimals, and the verdict.
 
 **Arithmetic.** No series has more than 32 terms to sum. A search makes several evaluations, and their number has no proved limit. Each fixed-point product and square root is the exact one, rounded down.
 
