@@ -103,20 +103,22 @@ That prints `From the line: 10.000 m, clear` and `From the load: 4.326 m, not cl
 - **Rounding up never clears an obstacle that `clearance` doesn't.** At a margin of 2.5008, a pole 2.5005 m away is `2.501 m, not clear`. Give margins in whole millimetres, and on any real road the figure alone decides.
 
 ## What's proved
+**That a clear obstacle is truly clear is only partly proved.** The proofs cover how a road is put together, how it's searched, and how a distance becomes a verdict. The geometry beneath them is [only tested](#whats-only-tested), for roads, loads and entries alike.
+
 **No crashes.** `Road.new`, `pose_at`, `nearest`, `nearest_on`, `clearance` and `entry`, and for a load `Run.new`, `placing_at`, `clearance` and `entry`, always finish, and never overflow or panic, whatever they're given. That doesn't cover running out of memory, or say how long they take.
 
-**The road is laid as it was asked for.**
+**The road has no gaps, and has the start and the lengths that were asked for.**
 - It starts at station 0 on the given pose, with the heading brought within -pi to pi. Each span is exactly as long as its piece, and the last ends at the road's length.
-- Each piece begins on exactly the coordinates, heading and station where the previous one ends, both in `spans` and in the 128-bit numbers beneath, and the two agree. Each series meets its two ends to the last bit.
-- `pose_at` answers for just the stations on the road, and sums the series that covers the station, at the right share of its length. At a joint, it gives exactly the spans' own pose.
-- That the road runs the way its headings point, and that a piece bends as its radii say, are only tested.
+- Each piece begins on exactly the coordinates, heading and station where the previous one ends, both in `spans` and in the 128-bit numbers beneath, and the two agree.
+- A piece is split into *segments*, each short enough for one series. Each series meets its segment's two ends to the last bit.
+- `pose_at` answers for just the stations on the road, and works from the right place on the right segment. At a joint, it gives exactly the spans' own pose.
 
-**A search skips nothing that its bounds leave open.** It has two bounds on how near a stretch of road can be: a rectangle around the stretch, and a parabola under its squared distance. *That those two are never too high is only tested,* and all that's said here of nearer places rests on it.
-- The piece, station, pose and distance that are returned all belong to one place on the road. `nearest_on` keeps to its piece. Measuring the distance from that place to the obstacle is only tested.
-- A bound puts every place that it was asked about at least as far away, less a nanometre. A stretch that's too short to halve, at under 10^-15 m, is judged by one of its ends.
-- An obstacle is called clear exactly when that distance exceeds the margin plus the error bound. A bound then puts every place on the road at least that far away.
+**A search skips a stretch of road only when its estimate says that nothing there is nearer.** An *estimate* is the least that the distance could be, anywhere on a stretch.
+- The piece, station, pose and distance that are returned all belong to one place on the road. `nearest_on` keeps to its piece.
+- By those estimates, no place on the road is nearer than that by a nanometre or more. For `nearest_on`, no place on its piece is. A stretch under 10^-15 m long is judged by one of its ends.
+- An obstacle is called clear exactly when the distance exceeds the margin plus the error bound. The estimates then put the whole road at least the margin plus the error bound away.
 
-**The error bound** is exactly the one that [ACCURACY.md](ACCURACY.md) works out, including the drift along the road. That it's enough is argued there by hand, and tested.
+**The error bound** is exactly the one that [ACCURACY.md](ACCURACY.md) works out, including the drift along the road.
 
 **Refusals.**
 - No road is built from a piece that's too tight, and no other piece is refused as too tight. A road that's refused for having no pieces, a piece of no length or too great a length really has that fault. Which roads are refused for leaving the grid is only tested, and a curve within 256 m of its edge may be.
@@ -125,23 +127,25 @@ That prints `From the line: 10.000 m, clear` and `From the load: 4.326 m, not cl
 **Loads.**
 - A load is refused just when a dimension is outside its limits, and the first such one is named.
 - A road is refused as one that the load can't steer just when a radius is under three fifths of the spacing, and the first such piece is named. Otherwise it's too short if it's shorter than the spacing, and accepted if it's a fifth longer or more. Between those, and for just where the run begins, the answer is only tested.
-- `placing_at` answers for just the stations from `first_station` to `last_station`. Where it puts the body is only tested.
-- A clearance's placing is the one that `placing_at` gives, and its distance is the one that's measured there, or zero if that's under the error bound. The measuring is only tested.
-- Unless the distance is zero, a bound puts the body at least that far away, less 0.01 mm, in every nanometre of the run. A stretch that's only a nanometre long is judged by its ends. *That the bounds are never too high is argued in ACCURACY.md by hand, and only tested.*
+- `placing_at` answers for just the stations from `first_station` to `last_station`.
+- A clearance's placing is the one that `placing_at` gives. Its distance is either the one that's measured there or zero, and it's zero only if the measured one is under the error bound.
+- Unless the distance is zero, the search's estimates cover the whole run. By them, the body is never nearer than that by more than 0.01 mm. A stretch that's only a nanometre long is judged by its ends.
 - An obstacle is called clear exactly when the distance exceeds the margin plus the load's error bound. It's refused for just the same reasons as by a road's `clearance`.
-- The load's error bound is at most 0.1 mm on a road of up to 10,000 km and 2^32 series. That it's enough is argued by hand, and tested.
+- The load's error bound is at most 0.1 mm on a road of up to 10,000 km and 2^32 segments.
 
 **Entries,** from the line and from a load.
 - The figure is the whole millimetre that's nearest to the clearance's distance, or the greater of two that tie. The closest approach and the refusals are the clearance's own.
-- An entry is clear exactly when its figure is more than the margin and the clearance is clear too. If the margin is in whole millimetres, and the error bound is under half of one, that's exactly when the figure is more than the margin.
+- An entry is clear exactly when its figure is more than the margin and the clearance is clear too. If the margin is in whole millimetres, and the error bound is under 0.5 mm, the figure alone decides.
 - Its text is just the figure, with three decimals, and the verdict.
 
 **Arithmetic.** No series has more than 32 terms to sum. A search makes several evaluations, and their number has no proved limit. Each fixed-point product and square root is the exact one, rounded down.
 
 ## What's only tested
+ACCURACY.md argues by hand for the error bounds and the estimates, which it calls lower bounds.
+- That the road runs the way its headings point, and that a piece bends as its radii say.
 - That positions and distances are within the error bound of the true curve's, and that `side` and `obstacle_point` are right. The tests compare the package with 80-digit reference values, and with a plain version on random roads.
-- The search's two bounds, on sizes from a nanometre to the whole grid, and around centres of curvature.
-- That a load's placings, distances and nearest points are within its error bound, and that a touch gives zero. The tests compare them with a plain version, on random loads and roads as tight as they can steer, and try the limits on sway and the search's bound directly.
+- That a search's estimates are never too high. If one were, a nearer place could be missed. A road's are tried on sizes from a nanometre to the whole grid, and around centres of curvature. A load's are tried on random runs.
+- That a load's placings, distances and nearest points are within its error bound, and that a touch gives zero. The tests compare them with a plain version, on random loads and roads as tight as they can steer.
 - That the digits are the same everywhere. tests/digits.tests pins 3,000 drawn answers for roads and 300 for loads, and which of several equally near places is given.
 
 `stet test --scripts` also checks those digits in optimized, Wasm and JavaScript builds, assesses a load against 10,000 obstacles, and builds a road of 9 million km, which takes 3 GB.
