@@ -43,6 +43,8 @@ Walk along the road from either bogie. Let c be the length of the chord so far, 
 
 While c grows, 2 sin p / c is therefore a weighted mean of the curvatures that were passed, and |sin p| <= K c / 2. So c grows for at least 2 / K >= 1.2 B of road, and reaches B within 1.2 B asin(5/6), which is under 1.19 B. The rear bogie is the only place within 1.2 B behind the front one whose chord is B. At both bogies, the road is within asin(5/6) of the axis, and the cosine of that is over 0.55.
 
+So if two sections of a route share 1.2 B of road, the rear bogie is on the second before the front one leaves the first, and every placing is in one of their runs.
+
 ## How a load sways
 Derivatives here are by the front station. Let a be the angle from the axis to the road at the front bogie, and b the angle from the road to the axis at the rear one. The rear station's derivative is v = cos a / cos b, and the axis turns at
 

@@ -16,6 +16,7 @@
 10. Questions about a load give the same digits on every machine, and never panic or run forever.
 11. An entry never says clear beside a figure that isn't more than my margin.
 12. An entry's figure is never more than half a millimetre from the distance that `clearance` gives, and its text shows just that figure and its verdict.
+13. Sections that overlap by six fifths of the bogie spacing miss nothing: the least of their distances is the whole route's, to within twice the load's error bound.
 
 ## Other rules
 - Memory grows with how far a road turns, and has no cap. 30 of the tightest arcs, 270 m in all, take 1 GB.

@@ -40,6 +40,8 @@ That prints `3.328747324 m away, clear: false`. demo/main.stet is a longer examp
 ## A long load
 A long load cuts inside a bend, and its tail swings outside. A `Run` measures from its whole body, at every moment of its journey.
 
+**If you assess a route in sections, neighbouring sections must overlap by at least six fifths of the bogie spacing.** A run keeps both bogies on its own road. With less overlap, the placings that have a bogie on each side of the join can be in neither run, so both may call an obstacle clear that the load strikes, and nothing warns you. With that overlap, the least of the sections' distances is the whole route's, to within twice the load's error bound. Start each section on the route's own pose there, and avoid cutting a spiral, whose radius at the cut would have to be rounded.
+
 ```stet
 import roads/spirals { Load, Piece, Point, Pose, Road, Run }
 
@@ -146,6 +148,7 @@ ACCURACY.md argues by hand for the error bounds and the estimates, which it call
 - That positions and distances are within the error bound of the true curve's, and that `side` and `obstacle_point` are right. The tests compare the package with 80-digit reference values, and with a plain version on random roads.
 - That a search's estimates are never too high. If one were, a nearer place could be missed. A road's are tried on sizes from a nanometre to the whole grid, and around centres of curvature. A load's are tried on random runs.
 - That a load's placings, distances and nearest points are within its error bound, and that a touch gives zero. The tests compare them with a plain version, on random loads and roads as tight as they can steer.
+- That sections which overlap by six fifths of the spacing miss nothing. The tests compare them with the whole route, on random loads and routes.
 - That the digits are the same everywhere. tests/digits.tests pins 3,000 drawn answers for roads and 300 for loads, and which of several equally near places is given.
 
 `stet test --scripts` also checks those digits in optimized, Wasm and JavaScript builds, assesses a load against 10,000 obstacles, and builds a road of 9 million km, which takes 3 GB.
