@@ -138,6 +138,8 @@ spec fn just_covers_drift(bound: Metres, length: Metres, segment_count: Int) -> 
 // In nanometres.
 spec fn total_length(pieces: [Piece]) -> Int { pieces.sum(piece => piece.length.units) }
 
+spec fn total_winding(pieces: [Piece]) -> Int { pieces.sum(piece => plans.exact_winding(piece)) }
+
 // Lays the pieces end to end. Each sets off with the position and heading that the last ended on.
 pub fn Road.new(start: Pose, pieces: [Piece]) -> Road fails Refusal {
   claim never panics
@@ -160,6 +162,9 @@ pub fn Road.new(start: Pose, pieces: [Piece]) -> Road fails Refusal {
   }
 
   claim if fails :leaves_grid(index) { index < pieces.size }
+
+  // A road's memory goes on its segments, and not one is made for a road that winds too much.
+  claim before Segment.new(_, _, _) { total_winding(pieces) <= 100_000 }
 
   check_pieces(pieces)
   if not start.point.is_on_grid() { fail :leaves_grid(0) }

@@ -49,6 +49,21 @@ spec fn bend_fits(bend: Bend, length: Metres) -> Bool {
   }
 }
 
+// A piece's length over its least radius, rounded down, as README.md gives it, for claims.
+pub spec fn exact_winding(piece: Piece) -> Int {
+  claim result >= 0
+
+  max(winding_at(piece.start, piece.length), winding_at(piece.end, piece.length))
+}
+
+spec fn winding_at(bend: Bend, length: Metres) -> Int {
+  if bend is :left(radius) | :right(radius) and radius > 0 and length > 0 {
+    length.units / radius.units
+  } else {
+    0
+  }
+}
+
 pub fn is_too_tight(piece: Piece) -> Bool {
   claim result == not fits_format(piece)
 

@@ -1,3 +1,6 @@
+import random { Rng }
+import ../tests/drawn { any_length }
+
 test is_too_tight {
   Piece.straight(9_000_000_000)                       => false
   Piece.arc(1, :left(0.001))                          => false
@@ -27,4 +30,30 @@ test "the parts cover a piece exactly, and each converges quickly" (piece: Short
   if is_too_tight(piece) { return }
   expect part_lengths(piece).sum() == piece.length
   expect split(piece).all(each_part => each_part.sweep.converges_quickly())
+}
+
+// Either end may be straight, and any winding is about as likely as twice that.
+fn any_piece(edit rng: Rng) -> Piece {
+  length = any_length(edit rng, 52)
+  least = max(min_radius, length.div(rng.between(1, 1 << rng.between(0, 10)), :up))
+  bends = List.filled_by(2, _ => {
+    radius = least + any_length(edit rng, 52) * rng.below(2)
+    [Bend.straight, :left(radius), :right(radius)][rng.below(3)]
+  })
+
+  Piece.spiral(length, bends[0], bends[1])
+}
+
+// Each part becomes a segment. So a limit on winding leaves no way for a few short pieces to fill
+// the memory.
+test "only winding and length make a piece take more than eight parts" (seed: u64) {
+  var rng = random.new(seed)
+  piece = any_piece(edit rng)
+  windings = [piece.start, piece.end].map(bend => match bend {
+    :straight => 0
+    :left(radius) | :right(radius) => piece.length.units / radius.units
+  })
+
+  for_length = piece.length.units / Metres(2_048).units + 1
+  expect split(piece).count() <= max(8 + 4 * max(windings[0], windings[1]), for_length)
 }
