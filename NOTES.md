@@ -17,9 +17,9 @@
 11. An entry never says clear beside a figure that isn't more than my margin.
 12. An entry's figure is never more than half a millimetre from the distance that `clearance` gives, and its text shows just that figure and its verdict.
 13. Sections that overlap by six fifths of the bogie spacing miss nothing: the least of their distances is the whole route's, to within twice the load's error bound.
+14. A road that winds too much is refused before its memory is spent, and no other road is refused for that.
 
 ## Other rules
-- Memory grows with how far a road turns, and has no cap. 30 of the tightest arcs, 270 m in all, take 1 GB.
 - A road needs at least one piece, each piece needs a length above zero, and the whole length has to fit in a `Metres` (about 9 million km).
 - Curvature may jump between pieces, as from a straight into an arc. The heading can't.
 - A start heading may be any angle. Every heading that's returned is from -pi to pi.

@@ -36,6 +36,8 @@ That prints `3.328747324 m away, clear: false`. demo/main.stet is a longer examp
 - A road's distances are from the line that the pieces describe. **Your margin has to cover the load's half-width and swing, the obstacle's thickness, and the survey's own error.** A `Run`, below, allows for the first two.
 - The error bound doesn't cover *where* a closest approach is. Any place whose distance is within the bound of the least may be given. Where a wall just touches a bend of 1 km radius, that can be most of a millimetre along the road.
 - A curve is too tight if a radius is under 1 mm, or under 1/9,000 of the piece's length. Coordinates run to 250,000 km each way.
+- **A road's windings may add up to 100,000 at most.** A piece's *winding* is its length divided by its least radius, rounded down to a whole number, and a straight's is zero. A road that winds more is refused as `:winds_too_much`, with the first piece that takes the sum past the limit. The refusals for a piece's length or tightness, or the road's length, come before that one, and leaving the grid comes after it.
+- **A road can still take about 0.4 GB of memory for winding up to that limit.** Its pieces and its length add to that: about 2 KB for an ordinary piece and 10 KB for a tight spiral, and up to 0.4 GB for each million km. So 100,000 tight spirals can take 1.1 GB, and the longest roads about 4 GB.
 
 ## A long load
 A long load cuts inside a bend, and its tail swings outside. A `Run` measures from its whole body, at every moment of its journey.
@@ -124,6 +126,7 @@ That prints `From the line: 10.000 m, clear` and `From the load: 4.326 m, not cl
 
 **Refusals.**
 - No road is built from a piece that's too tight, and no other piece is refused as too tight. A road that's refused for having no pieces, a piece of no length or too great a length really has that fault. Which roads are refused for leaving the grid is only tested, and a curve within 256 m of its edge may be.
+- A road is refused as winding too much just when its windings add up to over 100,000 and it has none of those faults in its lengths or tightness. The first piece that takes the sum past the limit is named, and none of the road is laid. How much memory an accepted road takes is only measured.
 - A question is refused just when its obstacle is off the grid, its piece doesn't exist or its margin is negative, and the reason that's given is a true one. The point that's named is the first end that's off the grid.
 
 **Loads.**
@@ -151,7 +154,7 @@ ACCURACY.md argues by hand for the error bounds and the estimates, which it call
 - That sections which overlap by six fifths of the spacing miss nothing. The tests compare them with the whole route, on random loads and routes.
 - That the digits are the same everywhere. tests/digits.tests pins 3,000 drawn answers for roads and 300 for loads, and which of several equally near places is given.
 
-`stet test --scripts` also checks those digits in optimized, Wasm and JavaScript builds, assesses a load against 10,000 obstacles, and builds a road of 9 million km, which takes 3 GB.
+`stet test --scripts` also checks those digits in optimized, Wasm and JavaScript builds, assesses a load against 10,000 obstacles, builds roads that wind as much as they may, and builds a road of 9 million km, which takes 3 GB.
 
 ## Speed
 bench/main.stet times a route of 1,000 km and 10,000 pieces. On one core of a Xeon, building it takes about 60 ms, a pose 0.3 µs, a pole 4 µs and a wall 13 µs. A wall that's many kilometres long takes time in proportion to the road in and around the rectangle that it's the diagonal of, which is up to 40 ms on that route. Build it with `stet build bench/main.stet -o tmp/bench`.

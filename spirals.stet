@@ -38,12 +38,17 @@ pub const min_radius: Metres = plans.min_radius
 pub const max_turn = plans.max_turn
 pub const max_terms = series.max_terms
 
+// The most that a road's windings can add up to, which limits its memory. A piece's winding is its
+// length over its least radius, rounded down.
+pub const max_winding = 100_000
+
 // Why a road can't be built. Each number is the index of a piece.
 pub type Refusal =
   | no_pieces
   | no_length(Size)
   | too_tight(Size)
   | too_long(Size)
+  | winds_too_much(Size)
   | leaves_grid(Size)
 
 Refusal is Shown {
@@ -54,6 +59,8 @@ Refusal is Shown {
       :too_tight(index) => "piece {index} is too tight: a radius has to be at least "
         + "{brief(min_radius)} m, and at least 1/{max_turn} of the piece's length"
       :too_long(index) => "piece {index} makes the road's length too great to hold"
+      :winds_too_much(index) => "piece {index} makes the road wind too much: the pieces' lengths, "
+        + "each divided by its least radius, can add up to {max_winding} at most"
       :leaves_grid(index) => "piece {index} reaches the grid's edge, at {brief(max_coordinate)} m"
     }
   }
@@ -140,6 +147,18 @@ spec fn total_length(pieces: [Piece]) -> Int { pieces.sum(piece => piece.length.
 
 spec fn total_winding(pieces: [Piece]) -> Int { pieces.sum(piece => plans.exact_winding(piece)) }
 
+// Whether it's the first piece that takes the sum of the windings past the limit.
+spec fn passes_winding_limit(pieces: [Piece], index: Size) -> Bool {
+  index < pieces.size
+    and total_winding(pieces[..index]) <= 100_000 < total_winding(pieces[..=index])
+}
+
+// Whether no piece is of no length or too tight, and the road's length can be held.
+spec fn are_well_formed(pieces: [Piece]) -> Bool {
+  total_length(pieces) <= Int.max_value()
+    and every piece in pieces { piece.length > 0 and plans.fits_format(piece) }
+}
+
 // Lays the pieces end to end. Each sets off with the position and heading that the last ended on.
 pub fn Road.new(start: Pose, pieces: [Piece]) -> Road fails Refusal {
   claim never panics
@@ -161,12 +180,15 @@ pub fn Road.new(start: Pose, pieces: [Piece]) -> Road fails Refusal {
     index < pieces.size and total_length(pieces[..=index]) > Int.max_value()
   }
 
+  claim if fails :winds_too_much(index) { passes_winding_limit(pieces, index) }
+  claim (fails :winds_too_much(_)) == (are_well_formed(pieces) and total_winding(pieces) > 100_000)
   claim if fails :leaves_grid(index) { index < pieces.size }
 
   // A road's memory goes on its segments, and not one is made for a road that winds too much.
   claim before Segment.new(_, _, _) { total_winding(pieces) <= 100_000 }
 
   check_pieces(pieces)
+  check_winding(pieces)
   if not start.point.is_on_grid() { fail :leaves_grid(0) }
 
   var spans = List<Span>(), segments = List<Segment>(), joint = Joint.first(start)
@@ -441,6 +463,21 @@ fn check_pieces(pieces: [Piece]) fails Refusal {
     if piece.length <= 0 { fail :no_length(index) }
     if plans.is_too_tight(piece) { fail :too_tight(index) }
     length = length.checked_add(piece.length) else fail :too_long(index)
+  }
+}
+
+fn check_winding(pieces: [Piece]) fails Refusal {
+  proved require every piece in pieces { piece.length > 0 and plans.fits_format(piece) }
+  claim never panics
+  claim succeeds == (total_winding(pieces) <= 100_000)
+  claim if fails {
+    fails :winds_too_much(index) and passes_winding_limit(pieces, index)
+  }
+
+  var winding = 0
+  for index, piece in pieces {
+    winding += plans.winding(piece)
+    if winding > max_winding { fail :winds_too_much(index) }
   }
 }
 

@@ -75,6 +75,21 @@ pub fn is_too_tight(piece: Piece) -> Bool {
   })
 }
 
+// How many whole times its least radius goes into its length.
+pub fn winding(piece: Piece) -> Int {
+  proved require piece.length > 0 and fits_format(piece)
+  claim never panics
+  claim result == exact_winding(piece) and result <= max_turn
+
+  radii = [piece.start, piece.end].filter_map(bend => match bend {
+    :straight => none
+    :left(radius) | :right(radius) => radius
+  })
+
+  least = radii.min() else return 0
+  piece.length.units / least.units
+}
+
 // Walks along a piece, and halves its stride whenever the next part would converge slowly. That
 // can't go on forever, since a part that's a nanometre long turns by a microradian at most.
 pub type Parts { pub readonly piece: Piece, pub readonly done: Metres, stride: Metres }

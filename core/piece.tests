@@ -13,6 +13,17 @@ test is_too_tight {
   Piece.spiral(9_000.000000001, :left(1), :straight)  => true
 }
 
+test winding {
+  Piece.straight(9_000_000_000)            => 0
+  Piece.arc(49.999999999, :left(50))       => 0
+  Piece.arc(50, :right(50))                => 1
+  Piece.arc(9, :left(0.001))               => 9_000
+  Piece.spiral(100, :straight, :right(8))  => 12
+  Piece.spiral(100, :left(8), :straight)   => 12
+  Piece.spiral(100, :left(8), :right(50))  => 12
+  Piece.spiral(100, :right(50), :right(8)) => 12
+}
+
 fn part_lengths(piece: Piece) -> List<Metres> { split(piece).map(each_part => each_part.length) }
 
 test part_lengths {
@@ -49,11 +60,6 @@ fn any_piece(edit rng: Rng) -> Piece {
 test "only winding and length make a piece take more than eight parts" (seed: u64) {
   var rng = random.new(seed)
   piece = any_piece(edit rng)
-  windings = [piece.start, piece.end].map(bend => match bend {
-    :straight => 0
-    :left(radius) | :right(radius) => piece.length.units / radius.units
-  })
-
   for_length = piece.length.units / Metres(2_048).units + 1
-  expect split(piece).count() <= max(8 + 4 * max(windings[0], windings[1]), for_length)
+  expect split(piece).count() <= max(8 + 4 * winding(piece), for_length)
 }
