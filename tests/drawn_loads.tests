@@ -3,6 +3,7 @@
 
 import random { Rng }
 import spirals { Bend, Load, Metres, Obstacle, Piece, Placing, Point, Pose, Radians, Run }
+import ./drawn { any_length }
 
 pub fn any_metres(edit rng: Rng, low: Metres, high: Metres) -> Metres {
   Metres.units(rng.between(low.units, high.units))
@@ -43,6 +44,22 @@ pub fn any_pieces_for(load: Load, edit rng: Rng) -> List<Piece> {
     piece = Piece { length: any_metres(edit rng, 0.001, longest), start, end }
     pieces.push(piece)
     length += piece.length
+  }
+
+  pieces
+}
+
+// About six spacings of one curve, with a corner every so often. A corner is an arc or a spiral
+// that's as tight as the load can steer, or nearly, and up to 2^bits nanometres long.
+pub fn any_corners_on(usual: Bend, bits: Int, load: Load, edit rng: Rng) -> List<Piece> {
+  least = (load.spacing * 3).div(5, :up)
+  var pieces = List<Piece>(), length: Metres = 0
+  while length < load.spacing * 6 {
+    between = Piece.arc(any_metres(edit rng, load.spacing.div(20, :up), load.spacing), usual)
+    start = any_bend(edit rng, least)
+    end = if rng.below(2) == 0 { start } else { any_bend(edit rng, least) }
+    pieces.extend([between, Piece { length: any_length(edit rng, bits), start, end }])
+    length += between.length
   }
 
   pieces
