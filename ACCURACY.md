@@ -61,6 +61,16 @@ Over a stretch of length h, let `turn` be K h. Let `wobble` be 3 D h^2 / B, or a
 - **Seen from the ground,** a point of the body that's r from the front bogie has M <= K + (|w'| + w^2) r. It strays by at most `turn` h / 8 + (`wobble` + `turn`^2 / 4) r.
 - **Seen from the body,** a point q on the ground has M <= |a'| + |w'| |q| + |w| |q'|. If it ends up m from where it began, |q'| <= m / h + M h / 2. With `turn` <= 1/2, it strays by at most 1.5 `wobble` (|q| + h + B) + `turn` m / 3, where q is its first place. That's zero at the centre of an arc.
 
+## Corners
+A nanometre of the tightest bend makes K and D as great as they can be, though it hardly turns the road. Smaller figures will do.
+
+Take any range of curvature as usual, and let K and D be that range's. Let e be how far the road's curvature is outside it. Let S be the integral of e over all the road that's under the load during a stretch, and S' the sum of its integrals over the road that each bogie covers. Curvature enters the limits above in just two ways.
+
+- **As one of the two means.** Its weights are 2 c c' / B^2, which is at most 2 / B. So for the means, and for C and w, which come from them, K and D grow by at most 2 S / B.
+- **At a bogie.** There e adds to the front bogie's acceleration and to |a'|, and e v adds to |b'|, whose integral by the front station is that of e by the rear one. An acceleration whose integral is J makes something stray by at most J h / 4, and moves its velocity from the mean by at most J, just as the limits allow for a steady one of 2 J / h. So 2 S' / h more of K covers the front bogie. B |w'| gains at most 2 S' / (C^2 h), and as much more of D covers both that and |a'|.
+
+So the limits hold with 2 S / B + 2 S' / h added to the usual range's K and D. The code rounds that up, and takes each figure only if it's less than the plain one. Nothing is left out of the road, so the error bound is the same.
+
 ## The lower bounds of a load's search
 A stretch of the run takes the greatest of three bounds.
 

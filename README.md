@@ -149,14 +149,16 @@ That prints `From the line: 10.000 m, clear` and `From the load: 4.326 m, not cl
 ACCURACY.md argues by hand for the error bounds and the estimates, which it calls lower bounds.
 - That the road runs the way its headings point, and that a piece bends as its radii say.
 - That positions and distances are within the error bound of the true curve's, and that `side` and `obstacle_point` are right. The tests compare the package with 80-digit reference values, and with a plain version on random roads.
-- That a search's estimates are never too high. If one were, a nearer place could be missed. A road's are tried on sizes from a nanometre to the whole grid, and around centres of curvature. A load's are tried on random runs.
+- That a search's estimates are never too high. If one were, a nearer place could be missed. A road's are tried on sizes from a nanometre to the whole grid, and around centres of curvature. A load's are tried on random runs, with and without corners.
 - That a load's placings, distances and nearest points are within its error bound, and that a touch gives zero. The tests compare them with a plain version, on random loads and roads as tight as they can steer.
 - That sections which overlap by six fifths of the spacing miss nothing. The tests compare them with the whole route, on random loads and routes.
 - That the digits are the same everywhere. tests/digits.tests pins 3,000 drawn answers for roads and 300 for loads, and which of several equally near places is given.
 
-`stet test --scripts` also checks those digits in optimized, Wasm and JavaScript builds, assesses a load against 10,000 obstacles, builds roads that wind as much as they may, and builds a road of 9 million km, which takes 3 GB.
+`stet test --scripts` also checks those digits in optimized, Wasm and JavaScript builds, assesses a load against 10,000 obstacles, times a wall beside 1,000 slight corners, builds roads that wind as much as they may, and builds a road of 9 million km, which takes 3 GB.
 
 ## Speed
 bench/main.stet times a route of 1,000 km and 10,000 pieces. On one core of a Xeon, building it takes about 60 ms, a pose 0.3 µs, a pole 4 µs and a wall 13 µs. A wall that's many kilometres long takes time in proportion to the road in and around the rectangle that it's the diagonal of, which is up to 40 ms on that route. Build it with `stet build bench/main.stet -o tmp/bench`.
 
-For a load with bogies 40 m apart, starting a run takes 2 ms, a placing 70 µs, and a pole or a short wall 0.5 ms, so a survey of 10,000 takes about 5 s. The slowest survey that was tried, with a load of 600 m on a route that weaves every 40 m, took 18 s. A wall of 10 km beside a straight takes under a millisecond. A search is slowest where the distance stays level while the curvature keeps jumping: with a nanometre of the tightest bend every 10 m of that straight, the wall takes from 15 s to 2 minutes.
+For a load with bogies 40 m apart, starting a run takes 2 ms, a placing 70 µs, and a pole or a short wall 0.5 ms, so a survey of 10,000 takes about 5 s. The slowest survey that was tried, with a load of 600 m on a route that weaves every 40 m, took 18 s. A wall of 10 km beside a straight takes under a millisecond. With a slight corner every 10 m of that straight, given as a tiny bend, it takes under 0.2 s.
+
+**A road of very many short bends can still be slow,** if the load comes about equally near one obstacle at each of them, as it does beside a long wall. That takes up to about 0.5 ms for each piece. With 10 km of road that wiggles left and right in 150,000 arcs of 5 and 10 cm, the wall took from 17 to 71 s, depending on the load. With a bend of 1 cm after every 10 cm of straight, it took up to 50 s.

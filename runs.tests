@@ -1,10 +1,13 @@
 // A search seldom gives a wrong answer when a limit is a little too low, so these test the limits.
 
 import random { Rng }
+import ./core/body { Shape }
 import ./core/fixed { Fixed, whole }
 import ./core/vector { Vector }
 import ./tests/drawn { any_length, any_point_around }
-import ./tests/drawn_loads { any_load, any_metres, any_pieces_for, any_start }
+import ./tests/drawn_loads {
+  any_cornered_pieces_for, any_load, any_metres, any_pieces_for, any_start,
+}
 
 const steps = 8
 
@@ -25,10 +28,20 @@ fn check_strays(places: [Vector], limit: Fixed, rounding: Metres) {
   }
 }
 
+// The limits are worked out in another way where a road has corners.
+fn any_road_for(load: Load, has_corners: Bool, edit rng: Rng) -> Road {
+  start = any_start(edit rng)
+  if has_corners {
+    return Road.new(start, any_cornered_pieces_for(load, edit rng))
+  }
+
+  Road.new(start, any_pieces_for(load, edit rng))
+}
+
 test "no corner strays further than the body can sway" (seed: u64) {
   var rng = random.new(seed)
   load = any_load(edit rng)
-  road = Road.new(any_start(edit rng), any_pieces_for(load, edit rng))
+  road = any_road_for(load, each(false, true), edit rng)
   run = Run.new(road, load)
   for _ in 0..20 {
     bodies = run.any_stretch(edit rng)
@@ -43,7 +56,7 @@ test "no corner strays further than the body can sway" (seed: u64) {
 test "no point on the ground strays further than the driver can see it sway" (seed: u64) {
   var rng = random.new(seed)
   load = any_load(edit rng)
-  road = Road.new(any_start(edit rng), any_pieces_for(load, edit rng))
+  road = any_road_for(load, each(false, true), edit rng)
   run = Run.new(road, load)
   for _ in 0..20 {
     bodies = run.any_stretch(edit rng)
@@ -75,6 +88,31 @@ test "neither a corner nor the heading strays too far on the tightest reverse be
     check_strays(bodies.map(body => body.corners()[2]), sway.of_body(run.course.shape), 0.000000001)
 
     // A corner's limit has other terms, which could hide a wobble that's too low.
+    headings = [0, steps / 2, steps].map(step => run.course.heading_of(bodies[step]))
+    stray = units.wrap_angle(headings[0] + headings[2] - headings[1] * 2) / 2
+    expect stray.abs() <= sway.wobble + units.from_radians(0.000000000001)
+  }
+}
+
+// A random stretch seldom has a bogie meet a sharp corner halfway, where that counts for most.
+test "nothing strays too far as a bogie crosses a corner, or as one lies between the bogies" {
+  spacing: Metres = each(1, 40)
+  least = (spacing * 3).div(5, :up)
+  usual = Piece.arc(spacing * 2, each(Bend.straight, :left(least), :right(least)))
+  corner = Piece.arc(spacing.div(each(10_000, 100), :down), :left(least))
+  road = Road.new(Pose { point: Point { x: 0, y: 0 }, heading: 0 }, [usual, corner, usual])
+  run = Run.new(road, Load.new(0, spacing, 0, 0))
+  stride = spacing.div(each(200, 40), :down)
+  for twentieths in 0..25 {
+    start = usual.length + spacing.div(20, :down) * twentieths - stride * (steps / 2)
+    bodies = List.filled_by(steps + 1, step => run.course.body_at(start + stride * step))
+    sway = try run.course.sway_between(bodies[0], bodies[steps])
+    check_strays(
+      bodies.map(body => body.front),
+      sway.of_body(Shape.new(Load.new(0, 1, 0, 0))),
+      0.000000001,
+    )
+
     headings = [0, steps / 2, steps].map(step => run.course.heading_of(bodies[step]))
     stray = units.wrap_angle(headings[0] + headings[2] - headings[1] * 2) / 2
     expect stray.abs() <= sway.wobble + units.from_radians(0.000000000001)

@@ -6,7 +6,7 @@ part proofs/bogies
 import ./body { Body, Shape }
 import ./fixed { Area, Fixed, Fraction, area, ratio, whole }
 import ./load { Load }
-import ./profile { Stage, curvatures_between }
+import ./profile { Stage, Track, bending_under }
 import ./segment { Segment }
 import ./series { max_velocity }
 import ./sizes { product_is_within }
@@ -97,9 +97,14 @@ pub fn Course.sway_between(self, from: Body, to: Body) -> Sway? {
   travel = to.front_station - from.front_station
   if travel > sway.max_length { return none }
 
-  // The rear bogie's station may have been rounded up.
-  curvatures = curvatures_between(@stages, from.rear_station - nanometre, to.front_station)
-  Sway.new(travel, curvatures, @load.spacing)
+  // The rear bogie's stations may have been rounded either way, but it never leaves the road.
+  rear = Track {
+    from: max(from.rear_station - nanometre, 0),
+    to: min(to.rear_station, @last_station - nanometre) + nanometre,
+  }
+
+  front = Track { from: from.front_station, to: to.front_station }
+  Sway.new(travel, bending_under(@stages, rear, front, @load.spacing), @load.spacing)
 }
 
 // The chord runs from the rear bogie to the front one.

@@ -90,6 +90,8 @@ pub fn Area.abs(self) -> Area { max(self, -self) }
 // Rounds down.
 pub fn Fixed.coarse_steps(self) -> Int { Int(i128(self) >> coarse_shift) }
 
+pub fn Fixed.from_coarse_steps(steps: Int) -> Fixed { Fixed(i128(steps) << coarse_shift) }
+
 // The square root, rounded down to a coarse step.
 pub fn Area.root(self) -> Fixed {
   require self >= 0

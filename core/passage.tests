@@ -1,6 +1,8 @@
 import random
 import ../tests/drawn { any_length, any_obstacle_around }
-import ../tests/drawn_loads { any_corners_on, any_load, any_metres, any_pieces_for, any_start }
+import ../tests/drawn_loads {
+  any_cornered_pieces_for, any_corners_on, any_load, any_metres, any_pieces_for, any_start,
+}
 import ./piece { Bend, Piece, split }
 import ./profile { Stage }
 import ./segment { Joint, Pose, Segment }
@@ -25,7 +27,14 @@ fn lay(start: Pose, pieces: [Piece]) -> (List<Segment>, List<Stage>) {
 test "no moment of a stretch is nearer than its lower bound" (seed: u64) {
   var rng = random.new(seed)
   load = any_load(edit rng)
-  (segments, stages) = lay(any_start(edit rng), any_pieces_for(load, edit rng))
+  origin = any_start(edit rng)
+  pieces = if each(false, true) {
+    any_cornered_pieces_for(load, edit rng)
+  } else {
+    any_pieces_for(load, edit rng)
+  }
+
+  (segments, stages) = lay(origin, pieces)
   course = try Course.new(segments, stages, segments[segments.size - 1].end.station, load)
   for _ in 0..20 {
     room = course.last_station - course.first_station

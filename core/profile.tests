@@ -9,7 +9,8 @@ fn sixty_fourths(from: Metres, to: Metres) -> (Int, Int) {
     Stage.new(Piece.arc(5, :right(32)), 18.000000001, 23.000000001),
   ]
 
-  Curvatures { low, high } = curvatures_between(stages, from, to)
+  track = Track { from, to }
+  Curvatures { low, high } = curvatures_of(stages_on(stages, track), track)
   (Int(i128(low) * 64 / i128(one)), Int(i128(high) * 64 / i128(one)))
 }
 
@@ -21,4 +22,34 @@ test sixty_fourths {
   9, 18            => (-4, 4)
   17, 20           => (-4, 64)
   18.000000001, 23 => (-2, -2)
+}
+
+// What bogies 32 m apart feel on their way, in 1,024ths, rounded down. The road is an arc of 4 of
+// those, with a corner at station 100 that turns 1/16 of a radian further.
+fn felt(rear_from: Metres, travel: Metres) -> (Int, Int) {
+  stages = [
+    Stage.new(Piece.arc(100, :left(256)), 0, 100),
+    Stage.new(Piece.arc(0.062745099, :left(1)), 100, 100.062745099),
+    Stage.new(Piece.arc(100, :left(256)), 100.062745099, 200.062745099),
+  ]
+
+  rear = Track { from: rear_from, to: rear_from + travel }
+  front = Track { from: rear.from + 32, to: rear.to + 32 }
+  Bending { tightest, spread } = bending_under(stages, rear, front, 32)
+  (Int(i128(tightest) * 1_024 / i128(one)), Int(i128(spread) * 1_024 / i128(one)))
+}
+
+test felt {
+  // The corner isn't under the load, or is between the bogies.
+  20, 8      => (4, 0)
+  80, 8      => (8, 4)
+  80, 0.1    => (8, 4)
+
+  // The front bogie crosses it, or the rear one, or both.
+  64, 8      => (24, 20)
+  96, 8      => (24, 20)
+  50, 64     => (12, 8)
+
+  // It never counts for more than its own curvature.
+  67.99, 0.1 => (1_024, 1_020)
 }

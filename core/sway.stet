@@ -3,7 +3,7 @@
 
 import ./body { Shape }
 import ./fixed { Fixed, one }
-import ./profile { Curvatures }
+import ./profile { Bending }
 import ./sizes { product_is_within }
 import ./units { Metres, from_metres, reciprocal }
 import ./vector { Vector }
@@ -15,7 +15,7 @@ pub type Sway {
   // How far the front bogie travels.
   length: Fixed,
 
-  // The length times the tightest curvature under the load.
+  // The length times the tightest curvature that the load feels.
   turn: Fixed,
 
   // The most that the axis's heading can stray from turning steadily. It's zero on an arc.
@@ -24,18 +24,17 @@ pub type Sway {
   claim @length >= 0 and @length.is_within(4_096)
   claim 0 <= @turn <= one / 2 and 0 <= @wobble <= one / 4
 
-// The curvatures are those of all the road that's under the load on the way. Returns none if it
-// bends too much for the limits to hold, or to be of any use.
-pub fn Sway.new(travel: Metres, curvatures: Curvatures, spacing: Metres) -> Sway? {
-  proved require 0 <= travel <= max_length and curvatures.are_sound() and 1 <= spacing <= 200
+// Returns none if the road bends too much on the way for the limits to hold, or to be of any use.
+pub fn Sway.new(travel: Metres, bending: Bending, spacing: Metres) -> Sway? {
+  proved require 0 <= travel <= max_length and bending.is_sound() and 1 <= spacing <= 200
   claim never panics
 
   length = from_metres(travel)
-  tightest = max(curvatures.high, -curvatures.low)
+  tightest = bending.tightest
   turn = product(tightest, length)
   if turn > one / 2 { return none }
 
-  change = product(curvatures.high - curvatures.low, length)
+  change = product(bending.spread, length)
   if change > one { return none }
 
   // The bogies work against each other far less on a bend whose radius is twice the spacing or

@@ -65,6 +65,18 @@ pub fn any_corners_on(usual: Bend, bits: Int, load: Load, edit rng: Rng) -> List
   pieces
 }
 
+// Corners from a nanometre to a metre long, on a straight or an arc, or among any other pieces.
+pub fn any_cornered_pieces_for(load: Load, edit rng: Rng) -> List<Piece> {
+  least = (load.spacing * 3).div(5, :up)
+  usual = any_bend(edit rng, least)
+  pieces = any_corners_on(usual, rng.between(10, 30), load, edit rng)
+  if rng.below(2) == 0 { return pieces }
+
+  pieces.map(piece => {
+    if rng.below(4) == 0 { Piece { ..piece, end: any_bend(edit rng, least) } } else { piece }
+  })
+}
+
 pub fn any_start(edit rng: Rng) -> Pose {
   heading = Radians.units(rng.between(Radians(-7).units, Radians(7).units))
   Pose { point: Point { x: 12.5, y: -7.25 }, heading }

@@ -2,7 +2,9 @@
 
 import random { Rng }
 import spirals { Load, Obstacle, Placing, Road, Run }
-import ./drawn_loads { any_load, any_metres, any_obstacle_near, any_pieces_for, any_start }
+import ./drawn_loads {
+  any_cornered_pieces_for, any_load, any_metres, any_obstacle_near, any_pieces_for, any_start,
+}
 import ./plain { Spot }
 import ./plain_load { PlainRun }
 
@@ -65,4 +67,13 @@ test "clearances agree with the plain version" (seed: u64) {
   trial = random_trial(edit rng)
   run = Run.new(trial.road, trial.load)
   for _ in 0..3 { trial.check_clearance(run, any_obstacle_near(run, edit rng)) }
+}
+
+test "clearances agree with the plain version on roads with corners" (seed: u64) {
+  var rng = random.new(seed)
+  load = any_load(edit rng)
+  (start, pieces) = (any_start(edit rng), any_cornered_pieces_for(load, edit rng))
+  trial = Trial { road: Road.new(start, pieces), load, model: PlainRun.new(start, pieces, load) }
+  run = Run.new(trial.road, load)
+  trial.check_clearance(run, any_obstacle_near(run, edit rng))
 }
