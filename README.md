@@ -157,8 +157,27 @@ ACCURACY.md argues by hand for the error bounds and the estimates, which it call
 `stet test --scripts` also checks those digits in optimized, Wasm and JavaScript builds, assesses a load against 10,000 obstacles, times a wall beside 1,000 slight corners, builds roads that wind as much as they may, and builds a road of 9 million km, which takes 3 GB.
 
 ## Speed
-bench/main.stet times a route of 1,000 km and 10,000 pieces. On one core of a Xeon, building it takes about 60 ms, a pose 0.3 µs, a pole 4 µs and a wall 13 µs. A wall that's many kilometres long takes time in proportion to the road in and around the rectangle that it's the diagonal of, which is up to 40 ms on that route. Build it with `stet build bench/main.stet -o tmp/bench`.
+**Build natively if you can. In a browser, choose Wasm, and not plain JavaScript,** which takes about 70 times as long over a load's entry. Keep plain JavaScript for a few questions about a short road. All three give the same digits. A web page is plain JavaScript unless you move its work to Wasm, as `stet doc BROWSER.wasm` shows.
 
-For a load with bogies 40 m apart, starting a run takes 2 ms, a placing 70 µs, and a pole or a short wall 0.5 ms, so a survey of 10,000 takes about 5 s. The slowest survey that was tried, with a load of 600 m on a route that weaves every 40 m, took 18 s. A wall of 10 km beside a straight takes under a millisecond. With a slight corner every 10 m of that straight, given as a tiny bend, it takes under 0.2 s.
+bench/main.stet measured these times, on one core of a Xeon, with Node 22 running the Wasm and the JavaScript. Its route has 1,000 km and 10,000 pieces, and its load has bogies 40 m apart. A slower machine or a harder route can take several times as long, so time your own browser.
+
+| | Native | Wasm | Plain JavaScript |
+|-|-:|-:|-:|
+| Building the route | 40 ms | 100 ms | 4 s |
+| A pose | 0.3 µs | 0.7 µs | 50 µs |
+| A pole, from the line | 4 µs | 10 µs | 0.6 ms |
+| A short wall, from the line | 13 µs | 30 µs | 2 ms |
+| Starting a run | 1.3 ms | 2.5 ms | 40 ms |
+| A placing | 60 µs | 130 µs | 6 ms |
+| A load's entry for a pole or a short wall | 0.5 ms | 1 ms | 70 ms |
+| **So a survey of 10,000 of those** | **5 s** | **10 s** | **12 minutes** |
+
+```sh
+stet build bench/main.stet -o tmp/bench && tmp/bench
+stet run bench/main.stet --wasm --release
+stet build bench/main.stet --js tmp/js && node tmp/js/main.js 3000
+```
+
+The times that follow are all native. A wall that's many kilometres long takes time in proportion to the road in and around the rectangle that it's the diagonal of, which is up to 40 ms from that route's line. The slowest survey that was tried, with a load of 600 m on a route that weaves every 40 m, took 18 s. A load passes a wall of 10 km beside a straight in under a millisecond. With a slight corner every 10 m of that straight, given as a tiny bend, it takes under 0.2 s.
 
 **A road of very many short bends can still be slow,** if the load comes about equally near one obstacle at each of them, as it does beside a long wall. That takes up to about 0.5 ms for each piece. With 10 km of road that wiggles left and right in 150,000 arcs of 5 and 10 cm, the wall took from 17 to 71 s, depending on the load. With a bend of 1 cm after every 10 cm of straight, it took up to 50 s.

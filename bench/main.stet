@@ -1,10 +1,10 @@
-// Times the package on a route of about 1,000 km, with 10,000 pieces and 100,000 obstacles.
+// Times the package on a route of about 1,000 km, with 10,000 pieces and 100,000 obstacles. An
+// argument gives another number of obstacles, for a build that's too slow for so many.
 
 import random
 import spirals { Bend, Load, Metres, Obstacle, Piece, Point, Pose, Road, Run }
 
 const bends = 2_500
-const queries = 100_000
 const origin = Pose { point: Point { x: 0, y: 0 }, heading: 0 }
 
 fn winding_route(edit rng: random.Rng) -> List<Piece> {
@@ -38,7 +38,20 @@ fn measure<T, E>(name: Str, inputs: [T], work: fn(T) -> Metres fails E) fails E 
   Console.print("{name}: {nanoseconds.with_commas()} ns each (checksum {checksum})")
 }
 
+type Queries = Int where it >= 10
+type BadArgument {}
+
+BadArgument is Shown {
+  fn text(self) -> Text { "the number of obstacles has to be 10 or more" }
+}
+
+fn queries_wanted() -> Queries {
+  [argument] = Env.args() else return 100_000
+  Queries.of(argument.to_int() else fail BadArgument {}) else fail BadArgument {}
+}
+
 fn main() {
+  queries = queries_wanted()
   var rng = random.new(1)
   pieces = winding_route(edit rng)
   measure("building the route", [pieces], route => Road.new(origin, route).length)
@@ -59,6 +72,6 @@ fn main() {
   run = Run.new(road, load)
   surveyed = List.filled_by(queries / 10, index => index * 10)
   measure("a placing", surveyed, index => run.placing_at(stations[index])?.rear_station else 0)
-  measure("a load past a pole", surveyed, index => run.clearance(:pole(points[index]), 0).distance)
-  measure("a load past a wall", surveyed, index => run.clearance(walls[index], 0).distance)
+  measure("a load past a pole", surveyed, index => run.entry(:pole(points[index]), 0).figure)
+  measure("a load past a wall", surveyed, index => run.entry(walls[index], 0).figure)
 }
