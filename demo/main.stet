@@ -12,8 +12,8 @@ const survey: List<(Text, Obstacle)> = [
   ("churchyard wall", :wall(Point { x: 1_200, y: 2_004 }, Point { x: 1_270, y: 2_038 })),
 ]
 
-fn to_millimetre(length: Metres, rounding: Round) -> Rounded {
-  Rounded.from_decimal(length, rounding) else panic("fewer places always fit")
+fn to_millimetre(station: Metres) -> Rounded {
+  Rounded.from_decimal(station, :half_even) else panic("fewer places always fit")
 }
 
 fn main() {
@@ -26,12 +26,8 @@ fn main() {
   ])
 
   for (name, obstacle) in survey {
-    clearance = road.clearance(obstacle, margin)
-    verdict = if clearance.is_clear { "clear" } else { "NOT CLEAR" }
-
-    // Rounding down never shows more room than there is.
-    distance = to_millimetre(clearance.nearest.distance, :down)
-    station = to_millimetre(clearance.nearest.station, :half_even)
-    Console.print("{name}: {distance} m {clearance.nearest.side} at station {station}, {verdict}")
+    entry = road.entry(obstacle, margin)
+    station = to_millimetre(entry.nearest.station)
+    Console.print("{name}: {entry}, {entry.nearest.side} at station {station}")
   }
 }
