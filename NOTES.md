@@ -1,7 +1,7 @@
 # Notes
 
 ## Open questions
-- **May an entry say clear when only rounding takes its figure past the margin?** I've taken it that it may not. At a margin of 2.5008, a pole 2.5005 m away has the figure 2.501, so the ticket for entries would call it clear, though it's inside the margin. Rules 2 and 8 forbid that, so it's `2.501 m, not clear`, which can't be checked by eye. On a real road, that never happens with a margin in whole millimetres. Refusing finer margins, or rounding figures down, would make every entry checkable by eye, but the ticket rules out both.
+None.
 
 ## Rules that must always hold
 1. My road has no gaps: each piece begins on exactly the coordinates where the previous one ends.
