@@ -495,6 +495,7 @@ fn lay(index: Size, piece: Piece, start: Joint, edit segments: List<Segment>) ->
 
   var joint = start
   for shape in plans.split(piece) {
+    // Each segment starts on the joint that the last one ended on.
     invariant leads_to(segments, joint)
     invariant _rest.piece == piece and joint.station == start.station + _rest.done
     decreases (piece.length - joint.station + start.station).units

@@ -11,5 +11,4 @@ proof fn nanometre_covers_ties(closest: search.Closest, root: Int, less: Metres)
   // Half a nanometre is over eight steps.
   (low, high) = (less.units * (1 << 34), (root - 8) * 1_000_000_000)
   product_grows(low, low, high, high)
-  mul_monotonic(root, 1 << 64, root)
 }
