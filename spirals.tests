@@ -42,6 +42,13 @@ test "spans say where each piece lies" {
   }
 }
 
+test "a start heading beyond pi is brought within it" {
+  road = Road.new(Pose { ..origin, heading: 7 }, [Piece.straight(10)])
+  expect road.pose_at(0) == Pose { point: point(0, 0), heading: 0.716814692820414 }
+  expect road.pose_at(10)
+    == Pose { point: point(7.539022543, 6.569865987), heading: 0.716814692820414 }
+}
+
 test "a refusal names the piece at fault" {
   good = Piece.straight(10)
   expect Road.new(origin, []) fails :no_pieces

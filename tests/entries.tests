@@ -1,6 +1,6 @@
 // Worked cases for report entries, as a caller sees them.
 
-import spirals { Load, Metres, Obstacle, Piece, Point, Pose, Road, Run }
+import spirals { Bend, Load, Metres, Obstacle, Piece, Point, Pose, Road, Run }
 
 fn point(x: Metres, y: Metres) -> Point { Point { x, y } }
 fn pole(x: Metres, y: Metres) -> Obstacle { :pole(point(x, y)) }
@@ -77,6 +77,27 @@ test from_load {
   arc, :wall(point(58, 0), point(58, 100)), 1.5 => "1.967 m, clear"
   straight, pole(100, 4.0004), 2.5              => "2.500 m, not clear"
   straight, pole(100, 4.0005), 2.5              => "2.501 m, clear"
+}
+
+test "a run of one placing" {
+  pieces = [Piece.straight(40)]
+  road = road_of(pieces)
+  run = Run.new(road, girder())
+  expect run.first_station == run.last_station
+  expect from_load(pieces, each(pole(48, 5.5), pole(-13, -5.5)), 1) == "5.000 m, clear"
+  expect from_load(pieces, :wall(point(20, 4), point(20, 4)), 1) == "2.500 m, clear"
+}
+
+test "a short bend between two straights, to the left or to the right" {
+  side = each(1, -1)
+  bend: Bend = if side == 1 { :left(24) } else { :right(24) }
+  pieces = [Piece.straight(100), Piece.arc(2.4, bend), Piece.straight(100)]
+  y = Metres(4) * side
+  survey = [pole(101, y), pole(80, -y), :wall(point(60, -y), point(140, -y))]
+  expect survey.map(obstacle => from_load(pieces, obstacle, 2))
+    == ["1.504 m, not clear", "1.787 m, not clear", "1.533 m, not clear"]
+  expect survey.map(obstacle => from_line(pieces, obstacle, 2))
+    == ["3.975 m, clear", "4.000 m, clear", "4.000 m, clear"]
 }
 
 test "a load's entry has the placing and the points that its clearance gives" {

@@ -58,6 +58,19 @@ test "a road is refused at the first piece that the load can't steer, and still 
   expect road.nearest(:pole(point(0.5, -4))).distance == 4
 }
 
+fn reverse_spirals(last_radius: Metres) -> Road {
+  road_of([
+    Piece.spiral(30, :left(24), :right(100)),
+    Piece.straight(50),
+    Piece.spiral(30, :left(100), :right(last_radius)),
+  ])
+}
+
+test "a spiral is judged by its tighter end, whichever that is" {
+  expect Run.new(reverse_spirals(24), girder()) succeeds
+  expect Run.new(reverse_spirals(23.999999999), girder()) fails :cannot_steer(2)
+}
+
 test "three fifths of the spacing isn't rounded down" {
   load = Load.new(3, 1.000000002, 0, 0)
   expect Run.new(road_of([Piece.arc(9, :left(0.600000001))]), load) fails :cannot_steer(0)
