@@ -4,6 +4,7 @@ import random { Rng }
 import ./core/body { Shape }
 import ./core/fixed { Fixed, whole }
 import ./core/vector { Vector }
+import ./tests/common { road_of }
 import ./tests/drawn { any_length, any_point_around }
 import ./tests/drawn_loads {
   any_cornered_pieces_for, any_load, any_metres, any_pieces_for, any_start,
@@ -77,9 +78,8 @@ test "no point on the ground strays further than the driver can see it sway" (se
 
 // Random roads seldom have the sharpest swing, where a bogie meets a bend that reverses.
 test "neither a corner nor the heading strays too far on the tightest reverse bend" {
-  start = Pose { point: Point { x: 0, y: 0 }, heading: 0 }
   between = Piece.arc(each(0.1, 0.4, 2), :right(0.6))
-  road = Road.new(start, [Piece.arc(2, :left(0.6)), between, Piece.arc(2, :left(0.6))])
+  road = road_of([Piece.arc(2, :left(0.6)), between, Piece.arc(2, :left(0.6))])
   run = Run.new(road, Load.new(0, 1, 200, 200))
   for centimetres in 190..400 {
     station = Metres(centimetres).div(100, :down)
@@ -100,7 +100,7 @@ test "nothing strays too far as a bogie crosses a corner, or as one lies between
   least = (spacing * 3).div(5, :up)
   usual = Piece.arc(spacing * 2, each(Bend.straight, :left(least), :right(least)))
   corner = Piece.arc(spacing.div(each(10_000, 100), :down), :left(least))
-  road = Road.new(Pose { point: Point { x: 0, y: 0 }, heading: 0 }, [usual, corner, usual])
+  road = road_of([usual, corner, usual])
   run = Run.new(road, Load.new(0, spacing, 0, 0))
   stride = spacing.div(each(200, 40), :down)
   for twentieths in 0..25 {

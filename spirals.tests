@@ -1,4 +1,4 @@
-const origin = Pose { point: Point { x: 0, y: 0 }, heading: 0 }
+import ./tests/common { origin, point, pole, road_of }
 
 // A left-hand bend of 200 m radius, with a spiral into it and another out of it.
 const bend = [
@@ -8,11 +8,8 @@ const bend = [
   Piece.spiral(80, :left(200), :straight),
 ]
 
-fn point(x: Metres, y: Metres) -> Point { Point { x, y } }
-fn pole(x: Metres, y: Metres) -> Obstacle { :pole(point(x, y)) }
-
 test "a straight is exact, and has nothing beyond its ends" {
-  road = Road.new(origin, [Piece.straight(10_000)])
+  road = road_of([Piece.straight(10_000)])
   expect road.pose_at(0) == origin
   expect road.pose_at(7_654.321000001)?.point == point(7_654.321000001, 0)
   expect road.pose_at(10_000)?.point == point(10_000, 0)
@@ -21,19 +18,19 @@ test "a straight is exact, and has nothing beyond its ends" {
 }
 
 test "an arc follows the sine and cosine" {
-  road = Road.new(origin, [Piece.arc(400, :right(100))])
+  road = road_of([Piece.arc(400, :right(100))])
   expect road.pose_at(100) == Pose { point: point(84.147098481, -45.969769413), heading: -1 }
   expect road.pose_at(400)?.heading == 2.283185307179586
 }
 
 // The integrals of cos(t^2) and sin(t^2) from 0 to 1 are 0.9045242379... and 0.3102683017...
 test "a spiral follows the Fresnel integrals" {
-  road = Road.new(origin, [Piece.spiral(1, :straight, :left(0.5))])
+  road = road_of([Piece.spiral(1, :straight, :left(0.5))])
   expect road.pose_at(1) == Pose { point: point(0.904524238, 0.310268302), heading: 1 }
 }
 
 test "spans say where each piece lies" {
-  road = Road.new(origin, bend)
+  road = road_of(bend)
   expect road.spans.map(span => span.start_station) == [0, 100, 180, 300]
   expect road.spans.map(span => span.end.heading) == [0, 0.2, 0.8, 1]
   for span in road.spans {
@@ -51,11 +48,11 @@ test "a start heading beyond pi is brought within it" {
 
 test "a refusal names the piece at fault" {
   good = Piece.straight(10)
-  expect Road.new(origin, []) fails :no_pieces
-  expect Road.new(origin, [good, Piece.straight(each(0, -1))]) fails :no_length(1)
-  expect Road.new(origin, [good, good, Piece.arc(1, :left(0.0009))]) fails :too_tight(2)
-  expect Road.new(origin, [good, Piece.arc(9_001, :left(1))]) fails :too_tight(1)
-  expect Road.new(origin, [Piece.arc(5_000_000_000, :left(1_000_000)); 2]) fails :too_long(1)
+  expect road_of([]) fails :no_pieces
+  expect road_of([good, Piece.straight(each(0, -1))]) fails :no_length(1)
+  expect road_of([good, good, Piece.arc(1, :left(0.0009))]) fails :too_tight(2)
+  expect road_of([good, Piece.arc(9_001, :left(1))]) fails :too_tight(1)
+  expect road_of([Piece.arc(5_000_000_000, :left(1_000_000)); 2]) fails :too_long(1)
 }
 
 test "a road may reach the edge of the grid, but not cross it" {
@@ -73,7 +70,7 @@ test "a road may reach the edge of the grid, but not cross it" {
 }
 
 fn beside_straight(x: Metres, y: Metres) -> (Metres, Metres, Side) {
-  nearest = Road.new(origin, [Piece.straight(60), Piece.straight(40)]).nearest(pole(x, y))
+  nearest = road_of([Piece.straight(60), Piece.straight(40)]).nearest(pole(x, y))
   (nearest.station, nearest.distance, nearest.side)
 }
 
@@ -87,7 +84,7 @@ test beside_straight {
 }
 
 test "a pole at or beside the centre of a ramp that winds 16 times" {
-  road = Road.new(origin, [Piece.arc(2_000, :left(20))])
+  road = road_of([Piece.arc(2_000, :left(20))])
   offset: Metres = each(0, 0.000000001, 0.000001, 0.5)
   expect road.nearest(pole(offset, 20)).distance == 20 - offset
 }
@@ -99,7 +96,7 @@ test "a pole in the opposite corner of the grid" {
 }
 
 test "each piece has its own closest approach" {
-  road = Road.new(origin, bend)
+  road = road_of(bend)
   obstacle = pole(220, 30)
   expect road.nearest(obstacle).piece == 2
   expect road.nearest_on(2, obstacle) == road.nearest(obstacle)
@@ -111,7 +108,7 @@ test "each piece has its own closest approach" {
 test "an obstacle beyond the grid is refused, and the end at fault is named" {
   beyond = point(0, max_coordinate + 0.000000001)
   obstacle: Obstacle = each(:pole(beyond), :wall(beyond, origin.point), :wall(origin.point, beyond))
-  road = Road.new(origin, bend)
+  road = road_of(bend)
   expect road.nearest(obstacle) fails :off_grid(named) and named == beyond
   expect road.nearest_on(1, obstacle) fails :off_grid(named) and named == beyond
   expect road.clearance(obstacle, 3) fails :off_grid(named) and named == beyond
@@ -119,11 +116,11 @@ test "an obstacle beyond the grid is refused, and the end at fault is named" {
 
 test "if both ends of a wall are beyond the grid, the first is named" {
   (from, to) = (point(300_000_000, 0), point(0, -300_000_000))
-  expect Road.new(origin, bend).nearest(:wall(from, to)) fails :off_grid(named) and named == from
+  expect road_of(bend).nearest(:wall(from, to)) fails :off_grid(named) and named == from
 }
 
 test "a bend can come closer to the middle of a wall than to either end" {
-  road = Road.new(origin, [Piece.arc(150, :left(50))])
+  road = road_of([Piece.arc(150, :left(50))])
   nearest = road.nearest(:wall(point(52, 0), point(52, 120)))
   expect nearest.distance == 2 and nearest.side == :right
   expect nearest.station == 78.539816340
@@ -131,7 +128,7 @@ test "a bend can come closer to the middle of a wall than to either end" {
 }
 
 fn from_straight_to_wall(from: Point, to: Point) -> Metres {
-  Road.new(origin, [Piece.straight(100)]).nearest(:wall(from, to)).distance
+  road_of([Piece.straight(100)]).nearest(:wall(from, to)).distance
 }
 
 test from_straight_to_wall {
@@ -148,7 +145,7 @@ test from_straight_to_wall {
 }
 
 fn is_clear(obstacle: Obstacle, margin: Metres) -> Bool {
-  Road.new(origin, bend).clearance(obstacle, margin).is_clear
+  road_of(bend).clearance(obstacle, margin).is_clear
 }
 
 test is_clear {

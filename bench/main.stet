@@ -2,10 +2,10 @@
 // argument gives another number of obstacles, for a build that's too slow for so many.
 
 import random
-import spirals { Bend, Load, Metres, Obstacle, Piece, Point, Pose, Road, Run }
+import spirals { Bend, Metres, Obstacle, Piece, Point, Road, Run }
+import ../tests/common { girder, road_of }
 
 const bends = 2_500
-const origin = Pose { point: Point { x: 0, y: 0 }, heading: 0 }
 
 fn winding_route(edit rng: random.Rng) -> List<Piece> {
   var pieces = List<Piece>()
@@ -54,9 +54,9 @@ fn main() {
   queries = queries_wanted()
   var rng = random.new(1)
   pieces = winding_route(edit rng)
-  measure("building the route", [pieces], route => Road.new(origin, route).length)
+  measure("building the route", [pieces], route => road_of(route).length)
 
-  road = Road.new(origin, pieces)
+  road = road_of(pieces)
   stations = List.filled_by(queries, index => road.length.div(queries, :down) * index)
   measure("a pose", stations, station => point_at(road, station).x)
 
@@ -66,7 +66,7 @@ fn main() {
   walls = points.map(point => Obstacle.wall(point, near(point, edit rng)))
   measure("a wall", walls, wall => road.nearest(wall).distance)
 
-  load = Load.new(3, 40, 5, 10)
+  load = girder()
   measure("starting a run", [load], each => Run.new(road, each).first_station)
 
   run = Run.new(road, load)

@@ -1,4 +1,5 @@
 import random
+import ../tests/common { origin }
 import ../tests/drawn { any_length, any_obstacle_around }
 import ../tests/drawn_loads {
   any_cornered_pieces_for, any_corners_on, any_load, any_metres, any_pieces_for, any_start,
@@ -27,14 +28,14 @@ fn lay(start: Pose, pieces: [Piece]) -> (List<Segment>, List<Stage>) {
 test "no moment of a stretch is nearer than its lower bound" (seed: u64) {
   var rng = random.new(seed)
   load = any_load(edit rng)
-  origin = any_start(edit rng)
+  start_pose = any_start(edit rng)
   pieces = if each(false, true) {
     any_cornered_pieces_for(load, edit rng)
   } else {
     any_pieces_for(load, edit rng)
   }
 
-  (segments, stages) = lay(origin, pieces)
+  (segments, stages) = lay(start_pose, pieces)
   course = try Course.new(segments, stages, segments[segments.size - 1].end.station, load)
   for _ in 0..20 {
     room = course.last_station - course.first_station
@@ -61,7 +62,6 @@ test "slight corners don't make a search halve a quarter of the spacing" (seed: 
   var rng = random.new(seed)
   load = any_load(edit rng)
   (usual, obstacle) = any_level_pair(load.spacing, edit rng)
-  origin = Pose { point: Point { x: 0, y: 0 }, heading: 0 }
   (segments, stages) = lay(origin, any_corners_on(usual, 2, load, edit rng))
   course = try Course.new(segments, stages, segments[segments.size - 1].end.station, load)
   (target, length) = (Target.new(obstacle), load.spacing.div(4, :down))

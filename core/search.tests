@@ -1,4 +1,5 @@
 import random
+import ../tests/common { origin }
 import ./fixed { one }
 import ./piece { Part }
 import ./segment { Joint, Pose }
@@ -11,7 +12,7 @@ fn random_segment(edit rng: random.Rng) -> Segment {
   start = rng.between(-32, 32)
   end = rng.between(max(start - 8, -32), min(start + 8, 32))
   sweep = Sweep { start_rate: one * start / 64, end_rate: one * end / 64 }
-  joint = Joint.first(Pose { point: Point { x: 0, y: 0 }, heading: -0.1 })
+  joint = Joint.first(Pose { ..origin, heading: -0.1 })
   Segment.new(0, joint, Part { length: 10, sweep })
 }
 
@@ -55,7 +56,7 @@ fn any_segment(edit rng: random.Rng) -> Segment {
   sweep = Sweep { start_rate: start_rate >> easing, end_rate: end_rate >> easing }
   length = min(Metres.units(any_size(edit rng, 50)), 4_096)
   heading = Radians.units(rng.between(Radians(-4).units, Radians(4).units))
-  Segment.new(0, Joint.first(Pose { point: Point { x: 0, y: 0 }, heading }), Part { length, sweep })
+  Segment.new(0, Joint.first(Pose { ..origin, heading }), Part { length, sweep })
 }
 
 // Around the road, or around a centre of its curvature, where the distance is flattest.
@@ -150,7 +151,7 @@ test "a segment of any size and heading stays between its corners, but for round
 test "an arc that bulges straight out from its chord stays between its corners" {
   // It sets off a quarter of a radian short of each axis, and turns by half a radian.
   heading: Radians = each(-0.25, 1.320796326794897, 2.891592653589793, -1.820796326794897)
-  joint = Joint.first(Pose { point: Point { x: 0, y: 0 }, heading })
+  joint = Joint.first(Pose { ..origin, heading })
   sweep = Sweep { start_rate: one / 2, end_rate: one / 2 }
   segment = Segment.new(0, joint, Part { length: 4_096, sweep })
   (low, high) = segment.corners()

@@ -1,4 +1,6 @@
-type OnGrid = Point where it.is_on_grid() and it != Point { x: 0, y: 0 }
+import ../tests/common { OnGrid, origin }
+
+type Nonzero = OnGrid where it != origin.point
 
 fn check_unit(vector: Vector) {
   unit = vector.unit()
@@ -7,7 +9,7 @@ fn check_unit(vector: Vector) {
   expect vector.along(unit.left()).abs() <= (vector.along(unit) >> 92) + 2
 }
 
-test "a unit vector has length 1, and the same direction" (point: OnGrid) {
+test "a unit vector has length 1, and the same direction" (point: Nonzero) {
   check_unit(Vector.from_point(point))
 }
 

@@ -1,10 +1,9 @@
+import ../tests/common { point, pole }
 import ./body { Shape }
 import ./fixed { one }
 import ./load { Load }
 import ./target { Obstacle }
 import ./units { Point }
-
-fn point(x: Metres, y: Metres) -> Point { Point { x, y } }
 
 // The body points north. It covers x from -1.5 to 1.5 if it's 3 m wide, and y from -50 to 5.
 fn seen(width: Metres, obstacle: Obstacle) -> (Metres, Point) {
@@ -23,10 +22,10 @@ fn seen(width: Metres, obstacle: Obstacle) -> (Metres, Point) {
 
 test seen {
   // Beside it, behind it, off a corner, and under it.
-  3, :pole(point(4, -20))                       => (2.5, point(1.5, -20))
-  3, :pole(point(1, -52))                       => (2, point(1, -50))
-  3, :pole(point(-4.5, 9))                      => (5, point(-1.5, 5))
-  3, :pole(point(1, -7))                        => (0, point(1, -7))
+  3, pole(4, -20)                               => (2.5, point(1.5, -20))
+  3, pole(1, -52)                               => (2, point(1, -50))
+  3, pole(-4.5, 9)                              => (5, point(-1.5, 5))
+  3, pole(1, -7)                                => (0, point(1, -7))
 
   // Either end of a wall faces a side, or a corner faces the wall.
   3, :wall(point(4, -20), point(9, -20))        => (2.5, point(1.5, -20))

@@ -2,13 +2,8 @@
 // wall of 10 km beside a straight. Together they have to take under a minute.
 
 import random { Rng }
-import spirals { Bend, Load, Metres, Obstacle, Piece, Point, Pose, Road, Run }
-
-const origin = Pose { point: Point { x: 0, y: 0 }, heading: 0 }
-
-fn check(is_right: Bool, what: Str) {
-  if not is_right { panic("{what} is wrong") }
-}
+import spirals { Bend, Load, Metres, Obstacle, Piece, Point, Run }
+import ../tests/common { check, girder, road_of }
 
 fn near(point: Point, edit rng: Rng) -> Point {
   Point { x: point.x + Metres(rng.between(-10, 10)), y: point.y + Metres(rng.between(-10, 10)) }
@@ -27,7 +22,7 @@ fn survey_route(load: Load) {
     ])
   }
 
-  road = Road.new(origin, pieces)
+  road = road_of(pieces)
   run = Run.new(road, load)
   for index in 1..=10_000 {
     on_line = road.pose_at(Metres(index * 100))?.point else panic("the road is 1,000 km long")
@@ -38,13 +33,13 @@ fn survey_route(load: Load) {
 }
 
 fn pass_long_wall(load: Load) {
-  road = Road.new(origin, [Piece.straight(10_000)])
+  road = road_of([Piece.straight(10_000)])
   wall = Obstacle.wall(Point { x: 0, y: 4 }, Point { x: 10_000, y: 4 })
   check(Run.new(road, load).clearance(wall, 2).distance == 2.5, "the long wall's distance")
 }
 
 fn main() {
-  load = Load.new(3, 40, 5, 10)
+  load = girder()
   started = Clock.monotonic()
   survey_route(load)
   pass_long_wall(load)

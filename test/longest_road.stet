@@ -1,11 +1,8 @@
 // Builds about the longest road that's allowed, which is one of the few whose drift shows in its
 // error bound. It takes 3 GB. The expected values come from mpmath, at 80 digits.
 
-import spirals { Load, Piece, Point, Pose, Road, Run }
-
-fn check(is_right: Bool, what: Str) {
-  if not is_right { panic("{what} is wrong") }
-}
+import spirals { Piece, Point, Pose, Road, Run }
+import ../tests/common { check, girder }
 
 fn main() {
   // It goes 14 times around the origin.
@@ -22,7 +19,7 @@ fn main() {
   check(not road.clearance(:pole(pole), 2.999999991).is_clear, "a clearance within the bound")
 
   // The rear corner swings out by 1.5 m, and by 2.5 micrometres more.
-  run = Run.new(road, Load.new(3, 40, 5, 10))
+  run = Run.new(road, girder())
   check(run.error_bound == 0.000020068, "a load's error bound")
   check(
     (run.clearance(:pole(pole), 0).distance - 1.4999975).abs() <= run.error_bound,

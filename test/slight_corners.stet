@@ -1,9 +1,9 @@
 // Asks about obstacles that stay level with a load while it passes 1,000 slight corners. Each
 // answer has to take under 3 s.
 
-import spirals { Bend, Load, Metres, Obstacle, Piece, Point, Pose, Road, Run }
+import spirals { Bend, Load, Metres, Obstacle, Piece, Point, Road, Run }
+import ../tests/common { girder, road_of }
 
-const origin = Pose { point: Point { x: 0, y: 0 }, heading: 0 }
 const wall = Obstacle.wall(Point { x: 0, y: 4 }, Point { x: 10_000, y: 4 })
 
 // Straights of 10 m, each followed by a nanometre of arc, to the left and right in turn.
@@ -14,7 +14,7 @@ fn zigzag(radius: Metres) -> Road {
     pieces.extend([Piece.straight(10), Piece.arc(0.000000001, bend)])
   }
 
-  Road.new(origin, pieces)
+  road_of(pieces)
 }
 
 fn check_entry(run: Run, margin: Metres, expected: Str) {
@@ -26,10 +26,7 @@ fn check_entry(run: Run, margin: Metres, expected: Str) {
 }
 
 fn main() {
-  for (radius, load) in [
-    (Metres(24), Load.new(3, 40, 5, 10)),
-    (Metres(0.6), Load.new(3, 1, 200, 200)),
-  ] {
+  for (radius, load) in [(Metres(24), girder()), (Metres(0.6), Load.new(3, 1, 200, 200))] {
     road = zigzag(radius)
     run = Run.new(road, load)
     check_entry(run, 1, "2.500 m, clear")

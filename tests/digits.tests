@@ -8,6 +8,7 @@ import sha256
 import spirals {
   LoadClearance, Metres, Nearest, Obstacle, Piece, Placing, Point, Pose, Radians, Road, Run,
 }
+import ./common { point, pole, road_of }
 import ./drawn { any_obstacle_around, any_pose_on, any_road }
 import ./drawn_loads { any_load, any_obstacle_near, any_pieces_for, any_placing, any_start }
 
@@ -78,22 +79,20 @@ test digest_of_load_answers {
   3 => "a07a08b35e753aba"
 }
 
-fn point(x: Metres, y: Metres) -> Point { Point { x, y } }
-
 const two_straights = [Piece.straight(60), Piece.straight(40)]
 const seven_straights = [Piece.straight(10); 7]
 const three_turns = [Piece.arc(130, :left(20)); 3]
 
 // The piece and the station that are given, where several are equally near.
 fn chosen_place(pieces: [Piece], obstacle: Obstacle) -> (Int, Metres) {
-  nearest = Road.new(Pose { point: point(0, 0), heading: 0 }, pieces).nearest(obstacle)
+  nearest = road_of(pieces).nearest(obstacle)
   (nearest.piece, nearest.station)
 }
 
 test chosen_place {
   // Beside a joint.
-  two_straights, :pole(point(60, 5))                 => (0, 60)
-  seven_straights, :pole(point(40, -5))              => (3, 40)
+  two_straights, pole(60, 5)                         => (0, 60)
+  seven_straights, pole(40, -5)                      => (3, 40)
 
   // Along a wall that's parallel to the road, or lies on it.
   two_straights, :wall(point(-10, 3), point(110, 3)) => (0, 0)
@@ -102,8 +101,8 @@ test chosen_place {
   seven_straights, :wall(point(12, 0), point(65, 0)) => (1, 15)
 
   // At the centre of a ramp, beside each of its turns, and across them all.
-  three_turns, :pole(point(0, 20))                   => (0, 109.6875)
-  three_turns, :pole(point(25, 20))                  => (0, 31.415926536)
+  three_turns, pole(0, 20)                           => (0, 109.6875)
+  three_turns, pole(25, 20)                          => (0, 31.415926536)
   three_turns, :wall(point(-30, 45), point(30, 45))  => (1, 188.495559215)
   three_turns, :wall(point(-30, 20), point(30, 20))  => (1, 219.911485751)
 }

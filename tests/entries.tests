@@ -1,11 +1,7 @@
 // Worked cases for report entries, as a caller sees them.
 
-import spirals { Bend, Load, Metres, Obstacle, Piece, Point, Pose, Road, Run }
-
-fn point(x: Metres, y: Metres) -> Point { Point { x, y } }
-fn pole(x: Metres, y: Metres) -> Obstacle { :pole(point(x, y)) }
-
-fn road_of(pieces: [Piece]) -> Road { Road.new(Pose { point: point(0, 0), heading: 0 }, pieces) }
+import spirals { Bend, Load, Metres, Obstacle, Piece, Pose, Road, Run }
+import ./common { girder, point, pole, road_of }
 
 const straight = [Piece.straight(200)]
 const arc = [Piece.arc(150, :left(50))]
@@ -62,8 +58,6 @@ test "an entry from the line is refused as a clearance is" {
   expect from_line(arc, pole(250_000_001, 0), 1) fails :off_grid(named)
     and named == point(250_000_001, 0)
 }
-
-fn girder() -> Load { Load.new(3, 40, 5, 10) }
 
 fn from_load(pieces: [Piece], obstacle: Obstacle, margin: Metres) -> Text {
   road = road_of(pieces)

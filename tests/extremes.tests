@@ -2,9 +2,8 @@
 
 import random
 import spirals { Metres, Piece, Point, Pose, Radians, Road, max_coordinate, min_radius }
+import ./common { OnGrid, origin }
 import ./drawn { any_length, any_pose_on, any_road }
-
-type OnGrid = Point where it.is_on_grid()
 
 test "the pose at each joint is the one that its spans give" (seed: u64, heading: Radians) {
   var rng = random.new(seed)
@@ -44,7 +43,7 @@ test "a wall that runs away from an arc's centre is one radius from it" (seed: u
     Piece.arc(radius, :left(radius)),
   ])
 
-  centre = Point { x: 0, y: 0 }
+  centre = origin.point
   away = Point { x: -any_length(edit rng, 57) * rng.below(2), y: any_length(edit rng, 57) }
   expect road.nearest(:wall(centre, away)).distance == radius
   expect road.nearest(:wall(away, centre)).distance == radius

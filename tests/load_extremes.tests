@@ -2,12 +2,9 @@
 
 import random { Rng }
 import spirals { Bend, Load, Metres, Piece, Point, Pose, Radians, Road, Run, max_coordinate }
+import ./common { OnGrid, girder, origin, road_of }
 import ./drawn { any_length, any_obstacle_around }
 import ./drawn_loads { any_corner, any_load, any_placing }
-
-type OnGrid = Point where it.is_on_grid()
-
-const origin = Pose { point: Point { x: 0, y: 0 }, heading: 0 }
 
 fn any_bend(load: Load, length: Metres, edit rng: Rng) -> Bend {
   radius = max((load.spacing * 3).div(5, :up), length.div(20, :up)) + any_length(edit rng, 62)
@@ -74,16 +71,16 @@ test "a pole at the centre of any arc, or a wall that runs away from there" (see
   truth = (F64(radius) * F64(radius) - 0.25).sqrt() - 0.5
   length = any_length(edit rng, 57)
   away = Point { x: -length.div(2, :down), y: length }
-  pole = run.clearance(:pole(origin.point), 0).distance
-  expect (F64(pole) - truth).abs() <= F64(run.error_bound)
-  expect (run.clearance(:wall(origin.point, away), 0).distance - pole).abs() <= run.error_bound
+  from_pole = run.clearance(:pole(origin.point), 0).distance
+  expect (F64(from_pole) - truth).abs() <= F64(run.error_bound)
+  expect (run.clearance(:wall(origin.point, away), 0).distance - from_pole).abs() <= run.error_bound
 }
 
 test "a wall of 10 km that's parallel to a straight, however close" {
-  road = Road.new(origin, [Piece.straight(10_000)])
+  road = road_of([Piece.straight(10_000)])
   gap: Metres = each(0.00003, 2.5, 200_000_000)
   wall = (Point { x: 0, y: 1.5 + gap }, Point { x: 10_000, y: 1.5 + gap })
-  expect Run.new(road, Load.new(3, 40, 5, 10)).clearance(:wall(wall.0, wall.1), 0).distance == gap
+  expect Run.new(road, girder()).clearance(:wall(wall.0, wall.1), 0).distance == gap
 }
 
 test "the body may hang over the grid's edge" {

@@ -1,17 +1,10 @@
 // Worked cases for a long load, as a caller sees it.
 
 import spirals {
-  BadDimension, Load, LoadClearance, Metres, Obstacle, Piece, Placing, Point, Pose, Radians, Road,
-  Run, RunRefusal,
+  BadDimension, Load, LoadClearance, Metres, Obstacle, Piece, Placing, Radians, Road, Run,
+  RunRefusal,
 }
-
-fn point(x: Metres, y: Metres) -> Point { Point { x, y } }
-
-fn road_of(pieces: [Piece], heading: Radians = 0) -> Road {
-  Road.new(Pose { point: point(0, 0), heading }, pieces)
-}
-
-fn girder() -> Load { Load.new(3, 40, 5, 10) }
+import ./common { girder, point, pole, road_of }
 
 const straight = [Piece.straight(200)]
 const arc = [Piece.arc(150, :left(50))]
@@ -135,8 +128,6 @@ test "a load on an arc" {
 test "on a ramp, the rear bogie is at the nearest station that's the spacing away" {
   expect placing_on(ramp, 300)?.rear_station == 252.7146824
 }
-
-fn pole(x: Metres, y: Metres) -> Obstacle { :pole(point(x, y)) }
 
 fn passing(
   pieces: [Piece],

@@ -2,6 +2,7 @@
 // complex error function). They have to match to the last digit.
 
 import spirals { Metres, Obstacle, Piece, Point, Pose, Radians, Road }
+import ./common { point, pole }
 
 fn pose(x: Metres, y: Metres, heading: Radians) -> Pose { Pose { point: Point { x, y }, heading } }
 
@@ -48,8 +49,6 @@ test "rounding doesn't build up over 3,000 pieces" {
   expect road.pose_at(270_500) == pose(249_733.504558065, -78_737.208121827, -0.833333333333333)
 }
 
-fn point(x: Metres, y: Metres) -> Point { Point { x, y } }
-
 const far_pole = Obstacle.pole(point(-250_000_000, 250_000_000))
 const far_wall = Obstacle.wall(point(250_000_000, -249_000_000), point(249_999_999, 250_000_000))
 
@@ -60,18 +59,18 @@ fn from_reverse_spiral(radius: Metres, obstacle: Obstacle) -> Metres {
 
 // At each size, the second pole is beside the first centre of curvature.
 test from_reverse_spiral {
-  0.001, :pole(point(0.001, 0.001))                    => 0.00037992
-  0.001, :pole(point(-0.00048, 0.00088))               => 0.001002367
+  0.001, pole(0.001, 0.001)                            => 0.00037992
+  0.001, pole(-0.00048, 0.00088)                       => 0.001002367
   0.001, far_pole                                      => 353_553_390.590793437
   0.001, :wall(point(0.0009, 0), point(0.0007, 0.003)) => 0.000176279
   0.001, far_wall                                      => 249_999_999.500368089
-  60, :pole(point(60, 60))                             => 22.795187846
-  60, :pole(point(-28.8, 52.8))                        => 60.142007897
+  60, pole(60, 60)                                     => 22.795187846
+  60, pole(-28.8, 52.8)                                => 60.142007897
   60, far_pole                                         => 353_553_241.773797175
   60, :wall(point(54, 0), point(42, 180))              => 10.576761054
   60, far_wall                                         => 249_999_961.466120498
-  50_000_000, :pole(point(50_000_000, 50_000_000))     => 18_995_989.87204036
-  50_000_000, :pole(point(-24_000_000, 44_000_000))    => 50_118_339.913815744
+  50_000_000, pole(50_000_000, 50_000_000)             => 18_995_989.87204036
+  50_000_000, pole(-24_000_000, 44_000_000)            => 50_118_339.913815744
   50_000_000, far_pole                                 => 268_940_844.041754212
   50_000_000, :wall(point(45_000_000, 0), point(35_000_000, 150_000_000)) => 8_813_967.545382697
   50_000_000, far_wall                                 => 218_304_264.913490024

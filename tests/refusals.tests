@@ -1,11 +1,10 @@
 // Which refusal a caller gets when several apply, and what each one says.
 
-import spirals { Load, Metres, Piece, Point, Pose, Road, Run }
-
-const origin = Pose { point: Point { x: 0, y: 0 }, heading: 0 }
+import spirals { Load, Metres, Piece, Point, Run }
+import ./common { girder, road_of }
 
 fn road_refusal(pieces: [Piece]) -> Text? {
-  _ = Road.new(origin, pieces) catch refusal { return "{refusal}" }
+  _ = road_of(pieces) catch refusal { return "{refusal}" }
   none
 }
 
@@ -15,7 +14,7 @@ const past_the_edge = Piece.straight(300_000_000)
 const half_too_long = Piece.straight(5_000_000_000)
 
 test "the first piece at fault is named, and its length is judged before its radius" {
-  expect Road.new(origin, [too_tight, empty]) fails :too_tight(0)
+  expect road_of([too_tight, empty]) fails :too_tight(0)
   expect road_refusal([empty, too_tight]) == "piece 0 needs a length above zero"
   expect road_refusal([Piece { ..too_tight, length: 0 }]) == "piece 0 needs a length above zero"
 }
@@ -29,7 +28,7 @@ test "every piece is checked before any can leave the grid" {
 }
 
 test "a missing piece or a negative margin comes before an obstacle beyond the grid" {
-  road = Road.new(origin, [Piece.straight(200)])
+  road = road_of([Piece.straight(200)])
   beyond = Point { x: 300_000_000, y: 0 }
   expect road.nearest_on(1, :pole(beyond)) fails refusal
     and "{refusal}" == "the road has no piece 1"
@@ -51,7 +50,7 @@ test load_refusal {
 }
 
 test "a road that's too short for a load says so" {
-  road = Road.new(origin, [Piece.straight(39)])
-  expect Run.new(road, Load.new(3, 40, 5, 10)) fails refusal
+  road = road_of([Piece.straight(39)])
+  expect Run.new(road, girder()) fails refusal
     and "{refusal}" == "the road is too short for both of the load's bogies"
 }

@@ -1,15 +1,16 @@
 // A route that's assessed in sections, each of which is a road of its own.
 
 import random { Rng }
-import spirals { Bend, Load, Metres, Obstacle, Piece, Point, Pose, Road, Run }
+import spirals { Bend, Load, Metres, Obstacle, Piece, Point, Road, Run }
+import ./common { girder, road_of }
 import ./drawn_loads { any_load, any_metres, any_obstacle_near, any_pieces_for, any_start }
 
 // The girder's entry for a pole, from the part of an arc that's between two stations.
 fn from_section(first: Metres, last: Metres, x: Metres, y: Metres) -> Text {
-  arc = Road.new(Pose { point: Point { x: 0, y: 0 }, heading: 0 }, [Piece.arc(150, :left(50))])
+  arc = road_of([Piece.arc(150, :left(50))])
   start = arc.pose_at(first) else panic("the station is on the arc")
   section = Road.new(start, [Piece.arc(last - first, :left(50))])
-  "{Run.new(section, Load.new(3, 40, 5, 10)).entry(:pole(Point { x, y }), 1)}"
+  "{Run.new(section, girder()).entry(:pole(Point { x, y }), 1)}"
 }
 
 test from_section {

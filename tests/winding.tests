@@ -2,8 +2,7 @@
 // roads that are just within it.
 
 import spirals { Metres, Piece, Point, Pose, Road }
-
-const origin = Pose { point: Point { x: 0, y: 0 }, heading: 0 }
+import ./common { origin }
 
 // This arc has its curvature where its radius should be. It winds 2,500.
 const slip = Piece.arc(5, :left(0.002))
