@@ -5,10 +5,8 @@ import ./core/body { Shape }
 import ./core/fixed { Fixed, whole }
 import ./core/vector { Vector }
 import ./tests/common { road_of }
-import ./tests/drawn { any_length, any_point_around }
-import ./tests/drawn_loads {
-  any_cornered_pieces_for, any_load, any_metres, any_pieces_for, any_start,
-}
+import ./tests/drawn { any_length, any_metres, any_point_around }
+import ./tests/drawn_loads { any_cornered_road_for, any_load, any_road_for, tightest_radius }
 
 const steps = 8
 
@@ -29,20 +27,15 @@ fn check_strays(places: [Vector], limit: Fixed, rounding: Metres) {
   }
 }
 
-// The limits are worked out in another way where a road has corners.
-fn any_road_for(load: Load, has_corners: Bool, edit rng: Rng) -> Road {
-  start = any_start(edit rng)
-  if has_corners {
-    return Road.new(start, any_cornered_pieces_for(load, edit rng))
-  }
-
-  Road.new(start, any_pieces_for(load, edit rng))
-}
-
 test "no corner strays further than the body can sway" (seed: u64) {
   var rng = random.new(seed)
   load = any_load(edit rng)
-  road = any_road_for(load, each(false, true), edit rng)
+  road = if each(false, true) {
+    any_cornered_road_for(load, edit rng)
+  } else {
+    any_road_for(load, edit rng)
+  }
+
   run = Run.new(road, load)
   for _ in 0..20 {
     bodies = run.any_stretch(edit rng)
@@ -57,7 +50,12 @@ test "no corner strays further than the body can sway" (seed: u64) {
 test "no point on the ground strays further than the driver can see it sway" (seed: u64) {
   var rng = random.new(seed)
   load = any_load(edit rng)
-  road = any_road_for(load, each(false, true), edit rng)
+  road = if each(false, true) {
+    any_cornered_road_for(load, edit rng)
+  } else {
+    any_road_for(load, edit rng)
+  }
+
   run = Run.new(road, load)
   for _ in 0..20 {
     bodies = run.any_stretch(edit rng)
@@ -97,11 +95,12 @@ test "neither a corner nor the heading strays too far on the tightest reverse be
 // A random stretch seldom has a bogie meet a sharp corner halfway, where that counts for most.
 test "nothing strays too far as a bogie crosses a corner, or as one lies between the bogies" {
   spacing: Metres = each(1, 40)
-  least = (spacing * 3).div(5, :up)
+  load = Load.new(0, spacing, 0, 0)
+  least = tightest_radius(load)
   usual = Piece.arc(spacing * 2, each(Bend.straight, :left(least), :right(least)))
   corner = Piece.arc(spacing.div(each(10_000, 100), :down), :left(least))
   road = road_of([usual, corner, usual])
-  run = Run.new(road, Load.new(0, spacing, 0, 0))
+  run = Run.new(road, load)
   stride = spacing.div(each(200, 40), :down)
   for twentieths in 0..25 {
     start = usual.length + spacing.div(20, :down) * twentieths - stride * (steps / 2)

@@ -1,9 +1,7 @@
 import random
 import ../tests/common { origin }
-import ../tests/drawn { any_length, any_obstacle_around }
-import ../tests/drawn_loads {
-  any_cornered_pieces_for, any_corners_on, any_load, any_metres, any_pieces_for, any_start,
-}
+import ../tests/drawn { any_length, any_metres, any_obstacle_around, any_start }
+import ../tests/drawn_loads { any_cornered_pieces_for, any_corners_on, any_load, any_pieces_for }
 import ./piece { Bend, Piece, split }
 import ./profile { Stage }
 import ./segment { Joint, Pose, Segment }

@@ -1,5 +1,5 @@
 import random { Rng }
-import ../tests/drawn { any_length }
+import ../tests/drawn { any_bend_of, any_length }
 
 test is_too_tight {
   Piece.straight(9_000_000_000)                       => false
@@ -48,8 +48,7 @@ fn any_piece(edit rng: Rng) -> Piece {
   length = any_length(edit rng, 52)
   least = max(min_radius, length.div(rng.between(1, 1 << rng.between(0, 10)), :up))
   bends = List.filled_by(2, _ => {
-    radius = least + any_length(edit rng, 52) * rng.below(2)
-    [Bend.straight, :left(radius), :right(radius)][rng.below(3)]
+    any_bend_of(least + any_length(edit rng, 52) * rng.below(2), edit rng)
   })
 
   Piece.spiral(length, bends[0], bends[1])

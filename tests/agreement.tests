@@ -1,36 +1,32 @@
 // Compares the package with the plain version, on random roads that loop and cross themselves.
 
 import random { Rng }
-import spirals { Bend, Metres, Obstacle, Piece, Point, Pose, Radians, Road }
+import spirals { Bend, Metres, Obstacle, Piece, Point, Road }
+import ./drawn { any_bend_of, any_metres, any_start }
 import ./plain { Place, PlainRoad, Spot }
 
 data Pair { road: Road, model: PlainRoad }
 
-fn random_metres(edit rng: Rng, low: Metres, high: Metres) -> Metres {
-  Metres.units(rng.between(low.units, high.units))
-}
-
-fn random_bend(edit rng: Rng) -> Bend {
+// No tighter than the plain version's stride can follow.
+fn any_ordinary_bend(edit rng: Rng) -> Bend {
   widest: Metres = if rng.chance(0.5) { 20 } else { 500 }
-  radius = random_metres(edit rng, 5, widest)
-  [Bend.straight, :left(radius), :right(radius)][rng.below(3)]
+  any_bend_of(any_metres(edit rng, 5, widest), edit rng)
 }
 
-fn random_pair(edit rng: Rng) -> Pair {
+fn any_pair(edit rng: Rng) -> Pair {
   var pieces = List<Piece>()
   for _ in 0..rng.between(1, 6) {
-    start = random_bend(edit rng)
-    end = if rng.chance(0.4) { start } else { random_bend(edit rng) }
-    pieces.push(Piece { length: random_metres(edit rng, 0.001, 90), start, end })
+    start = any_ordinary_bend(edit rng)
+    end = if rng.chance(0.4) { start } else { any_ordinary_bend(edit rng) }
+    pieces.push(Piece { length: any_metres(edit rng, 0.001, 90), start, end })
   }
 
-  heading = Radians.units(rng.between(Radians(-7).units, Radians(7).units))
-  pose = Pose { point: Point { x: 12.5, y: -7.25 }, heading }
+  pose = any_start(edit rng)
   Pair { road: Road.new(pose, pieces), model: PlainRoad.new(pose, pieces) }
 }
 
 // A point near the road, far from it, or at a centre of curvature, where the distance is flattest.
-fn Pair.random_point(self, edit rng: Rng) -> Point {
+fn Pair.any_point(self, edit rng: Rng) -> Point {
   place = @model.at(rng.float() * F64(@road.length))
   spot = place.beside(match rng.below(4) {
     0 if place.curvature.abs() > 0.001 => 1.0 / place.curvature
@@ -72,9 +68,9 @@ fn Pair.check_nearest(self, obstacle: Obstacle) {
 
 test "poses agree with the plain version" (seed: u64) {
   var rng = random.new(seed)
-  Pair { road, model } = random_pair(edit rng)
+  Pair { road, model } = any_pair(edit rng)
   for _ in 0..20 {
-    station = random_metres(edit rng, 0, road.length)
+    station = any_metres(edit rng, 0, road.length)
     pose = road.pose_at(station) else panic("the station is on the road")
     place = model.at(F64(station))
     expect place.spot.distance(Spot.from_point(pose.point)) <= F64(road.error_bound)
@@ -85,14 +81,14 @@ test "poses agree with the plain version" (seed: u64) {
 
 test "nearest points to poles agree with the plain version" (seed: u64) {
   var rng = random.new(seed)
-  pair = random_pair(edit rng)
-  for _ in 0..10 { pair.check_nearest(:pole(pair.random_point(edit rng))) }
+  pair = any_pair(edit rng)
+  for _ in 0..10 { pair.check_nearest(:pole(pair.any_point(edit rng))) }
 }
 
 test "nearest points to walls agree with the plain version" (seed: u64) {
   var rng = random.new(seed)
-  pair = random_pair(edit rng)
+  pair = any_pair(edit rng)
   for _ in 0..10 {
-    pair.check_nearest(:wall(pair.random_point(edit rng), pair.random_point(edit rng)))
+    pair.check_nearest(:wall(pair.any_point(edit rng), pair.any_point(edit rng)))
   }
 }

@@ -5,12 +5,10 @@
 import codec
 import random
 import sha256
-import spirals {
-  LoadClearance, Metres, Nearest, Obstacle, Piece, Placing, Point, Pose, Radians, Road, Run,
-}
+import spirals { LoadClearance, Metres, Nearest, Obstacle, Piece, Placing, Point, Pose, Run }
 import ./common { point, pole, road_of }
-import ./drawn { any_obstacle_around, any_pose_on, any_road }
-import ./drawn_loads { any_load, any_obstacle_near, any_pieces_for, any_placing, any_start }
+import ./drawn { any_extreme_road, any_heading, any_obstacle_around, any_pose_on }
+import ./drawn_loads { any_load, any_obstacle_near, any_placing, any_road_for }
 
 fn point_digits(place: Point) -> Text { "{place.x} {place.y}" }
 fn pose_digits(pose: Pose) -> Text { "{point_digits(pose.point)} {pose.heading}" }
@@ -24,7 +22,7 @@ fn nearest_digits(nearest: Nearest) -> Text {
 fn digest_of_answers(seed: u64) -> Text {
   var rng = random.new(seed), lines = List<Text>()
   for _ in 0..20 {
-    road = any_road(edit rng, Radians.units(rng.between(Radians(-7).units, Radians(7).units)))
+    road = any_extreme_road(edit rng, any_heading(edit rng))
     for span in road.spans { lines.push("{span.end_station} {pose_digits(span.end)}") }
     for _ in 0..10 {
       pose = any_pose_on(road, edit rng)
@@ -61,7 +59,7 @@ fn digest_of_load_answers(seed: u64) -> Text {
   var rng = random.new(seed), lines = List<Text>()
   for _ in 0..10 {
     load = any_load(edit rng)
-    road = Road.new(any_start(edit rng), any_pieces_for(load, edit rng))
+    road = any_road_for(load, edit rng)
     run = Run.new(road, load)
     lines.push("{run.first_station} {run.error_bound}")
     for _ in 0..5 {

@@ -1,9 +1,9 @@
 // Checks entries against clearances, at every size and with margins that are close calls.
 
 import random { Rng }
-import spirals { Metres, Road, Run }
-import ./drawn { any_length, any_obstacle_around, any_pose_on, any_road }
-import ./drawn_loads { any_load, any_obstacle_near, any_pieces_for, any_start }
+import spirals { Metres, Run }
+import ./drawn { any_extreme_road, any_length, any_obstacle_around, any_pose_on }
+import ./drawn_loads { any_load, any_obstacle_near, any_road_for }
 
 const millimetre: Metres = 0.001
 
@@ -29,7 +29,7 @@ fn plain_verdict(distance: Metres, margin: Metres, error_bound: Metres) -> Bool 
 
 test "an entry from the line is its clearance, to the millimetre" (seed: u64) {
   var rng = random.new(seed)
-  road = any_road(edit rng, 1)
+  road = any_extreme_road(edit rng, 1)
   for _ in 0..10 {
     obstacle = any_obstacle_around(any_pose_on(road, edit rng).point, edit rng)
     nearest = road.nearest(obstacle)
@@ -45,7 +45,7 @@ test "an entry from the line is its clearance, to the millimetre" (seed: u64) {
 test "an entry from a load is its clearance, to the millimetre" (seed: u64) {
   var rng = random.new(seed)
   load = any_load(edit rng)
-  road = Road.new(any_start(edit rng), any_pieces_for(load, edit rng))
+  road = any_road_for(load, edit rng)
   run = Run.new(road, load)
   obstacle = any_obstacle_near(run, edit rng)
   found = run.clearance(obstacle, 0)

@@ -3,11 +3,11 @@
 import random
 import spirals { Metres, Piece, Point, Pose, Radians, Road, max_coordinate, min_radius }
 import ./common { OnGrid, origin }
-import ./drawn { any_length, any_pose_on, any_road }
+import ./drawn { any_extreme_road, any_length, any_pose_on }
 
 test "the pose at each joint is the one that its spans give" (seed: u64, heading: Radians) {
   var rng = random.new(seed)
-  road = any_road(edit rng, heading)
+  road = any_extreme_road(edit rng, heading)
   for span in road.spans {
     expect road.pose_at(span.start_station) == span.start
     expect road.pose_at(span.end_station) == span.end
@@ -16,7 +16,7 @@ test "the pose at each joint is the one that its spans give" (seed: u64, heading
 
 test "nothing that touches the road is clear" (seed: u64, heading: Radians, far: OnGrid) {
   var rng = random.new(seed)
-  road = any_road(edit rng, heading)
+  road = any_extreme_road(edit rng, heading)
   on_road = any_pose_on(road, edit rng).point
   expect not road.clearance(:pole(on_road), 0).is_clear
   expect not road.clearance(:wall(far, on_road), 0).is_clear
@@ -28,7 +28,7 @@ test "a wall is no further than its ends, whichever way it's drawn" (
   b: OnGrid,
 ) {
   var rng = random.new(seed)
-  road = any_road(edit rng, 1)
+  road = any_extreme_road(edit rng, 1)
   distance = road.nearest(:wall(a, b)).distance
   expect (road.nearest(:wall(b, a)).distance - distance).abs() <= road.error_bound
   expect distance <= road.nearest(:pole(a)).distance + road.error_bound

@@ -1,18 +1,17 @@
 // Compares loads with the plain version, on random roads that are as tight as they can steer.
 
 import random { Rng }
-import spirals { Load, Obstacle, Placing, Road, Run }
-import ./drawn_loads {
-  any_cornered_pieces_for, any_load, any_metres, any_obstacle_near, any_pieces_for, any_start,
-}
+import spirals { Load, Obstacle, Piece, Placing, Road, Run }
+import ./drawn { any_metres, any_start }
+import ./drawn_loads { any_cornered_pieces_for, any_load, any_obstacle_near, any_pieces_for }
 import ./plain { Spot }
 import ./plain_load { PlainRun }
 
 data Trial { road: Road, load: Load, model: PlainRun }
 
-fn random_trial(edit rng: Rng) -> Trial {
+fn any_trial(pieces_for: fn(Load, edit Rng) -> List<Piece>, edit rng: Rng) -> Trial {
   load = any_load(edit rng)
-  (start, pieces) = (any_start(edit rng), any_pieces_for(load, edit rng))
+  (start, pieces) = (any_start(edit rng), pieces_for(load, edit rng))
   Trial { road: Road.new(start, pieces), load, model: PlainRun.new(start, pieces, load) }
 }
 
@@ -29,7 +28,7 @@ fn Trial.check_placing(self, placing: Placing) {
 
 test "placings agree with the plain version" (seed: u64) {
   var rng = random.new(seed)
-  trial = random_trial(edit rng)
+  trial = any_trial(any_pieces_for, edit rng)
   run = Run.new(trial.road, trial.load)
   expect trial.model.placing_at(F64(run.first_station - 0.00000001)) is none
   trial.check_placing(try run.placing_at(run.first_station))
@@ -64,16 +63,14 @@ fn Trial.check_clearance(self, run: Run, obstacle: Obstacle) {
 
 test "clearances agree with the plain version" (seed: u64) {
   var rng = random.new(seed)
-  trial = random_trial(edit rng)
+  trial = any_trial(any_pieces_for, edit rng)
   run = Run.new(trial.road, trial.load)
   for _ in 0..3 { trial.check_clearance(run, any_obstacle_near(run, edit rng)) }
 }
 
 test "clearances agree with the plain version on roads with corners" (seed: u64) {
   var rng = random.new(seed)
-  load = any_load(edit rng)
-  (start, pieces) = (any_start(edit rng), any_cornered_pieces_for(load, edit rng))
-  trial = Trial { road: Road.new(start, pieces), load, model: PlainRun.new(start, pieces, load) }
-  run = Run.new(trial.road, load)
+  trial = any_trial(any_cornered_pieces_for, edit rng)
+  run = Run.new(trial.road, trial.load)
   trial.check_clearance(run, any_obstacle_near(run, edit rng))
 }

@@ -1,29 +1,10 @@
 // Loads on roads and among obstacles of every size, where floats can't follow.
 
-import random { Rng }
-import spirals { Bend, Load, Metres, Piece, Point, Pose, Radians, Road, Run, max_coordinate }
+import random
+import spirals { Load, Metres, Piece, Point, Pose, Radians, Road, Run, max_coordinate }
 import ./common { OnGrid, girder, origin, road_of }
 import ./drawn { any_length, any_obstacle_around }
-import ./drawn_loads { any_corner, any_load, any_placing }
-
-fn any_bend(load: Load, length: Metres, edit rng: Rng) -> Bend {
-  radius = max((load.spacing * 3).div(5, :up), length.div(20, :up)) + any_length(edit rng, 62)
-  [Bend.straight, :left(radius), :right(radius)][rng.below(3)]
-}
-
-// Its pieces are from a nanometre to 70 km long, and it's near a corner of the grid.
-fn any_road_for(load: Load, edit rng: Rng, heading: Radians) -> Road {
-  var pieces = List<Piece>(), total: Metres = 0
-  while total < load.spacing * 2 {
-    length = any_length(edit rng, 46)
-    pieces.push(
-      Piece.spiral(length, any_bend(load, length, edit rng), any_bend(load, length, edit rng))
-    )
-    total += length
-  }
-
-  Road.new(Pose { point: Point { x: -249_000_000, y: 249_000_000 }, heading }, pieces)
-}
+import ./drawn_loads { any_corner, any_extreme_road_for, any_load, any_placing }
 
 test "nothing that a corner or a bogie ever touches is clear" (
   seed: u64,
@@ -32,7 +13,7 @@ test "nothing that a corner or a bogie ever touches is clear" (
 ) {
   var rng = random.new(seed)
   load = any_load(edit rng)
-  road = any_road_for(load, edit rng, heading)
+  road = any_extreme_road_for(load, edit rng, heading)
   run = Run.new(road, load)
   placing = any_placing(run, edit rng)
   for touched in [any_corner(placing, edit rng), (try road.pose_at(placing.rear_station)).point] {
@@ -45,7 +26,7 @@ test "nothing that a corner or a bogie ever touches is clear" (
 test "a load is no further than its line, and a wall no further than its ends" (seed: u64) {
   var rng = random.new(seed)
   load = any_load(edit rng)
-  road = any_road_for(load, edit rng, 1)
+  road = any_extreme_road_for(load, edit rng, 1)
   run = Run.new(road, load)
   obstacle = any_obstacle_around(any_placing(run, edit rng).rear_left, edit rng)
   (a, b) = obstacle.ends()

@@ -1,4 +1,5 @@
-// A slow, plain version of a load's run, in floats, written from the ticket's words.
+// A slow, plain version of a load's run, which shares no method with the package. It places the
+// body in floats, as README.md describes it, and finds the least distance by trying the whole run.
 
 import spirals { Load, Obstacle, Piece, Pose }
 import ./plain { PlainRoad, Spot }

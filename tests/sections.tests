@@ -3,7 +3,8 @@
 import random { Rng }
 import spirals { Bend, Load, Metres, Obstacle, Piece, Point, Road, Run }
 import ./common { girder, road_of }
-import ./drawn_loads { any_load, any_metres, any_obstacle_near, any_pieces_for, any_start }
+import ./drawn { any_metres, any_start }
+import ./drawn_loads { any_load, any_obstacle_near, any_pieces_for, tightest_radius }
 
 // The girder's entry for a pole, from the part of an arc that's between two stations.
 fn from_section(first: Metres, last: Metres, x: Metres, y: Metres) -> Text {
@@ -32,7 +33,7 @@ test from_section {
 // road on the tightest arc, so that's often drawn.
 fn any_overlap(load: Load, edit rng: Rng) -> List<Piece> {
   var left = (load.spacing * 6).div(5, :up), pieces = List<Piece>()
-  radius = (load.spacing * 3).div(5, :up)
+  radius = tightest_radius(load)
   tightest = [Bend.left(radius), :right(radius)][rng.below(2)]
   if rng.below(2) == 0 { return [Piece.arc(left, tightest)] }
 
