@@ -1,5 +1,12 @@
 import ./tests/common { origin, point, pole, road_of }
 
+// For the tests in core/, which can't see a run's private fields.
+pub fn course_of(road: Road, load: Load) -> Course fails RunRefusal {
+  from road
+
+  Run.new(road, load).course
+}
+
 // A left-hand bend of 200 m radius, with a spiral into it and another out of it.
 const bend = [
   Piece.straight(100),

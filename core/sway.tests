@@ -1,21 +1,20 @@
 // A search seldom gives a wrong answer when a limit is a little too low, so these test the limits.
 
-import random { Rng }
-import ./core/body { Shape }
-import ./core/fixed { Fixed, whole }
-import ./core/vector { Vector }
-import ./tests/common { road_of }
-import ./tests/drawn { any_length, any_metres, any_point_around }
-import ./tests/drawn_loads { any_cornered_road_for, any_load, any_road_for, tightest_radius }
+import random
+import ../spirals { course_of }
+import ../tests/common { road_of }
+import ../tests/drawn { any_point_around }
+import ../tests/drawn_loads { any_load, tightest_radius }
+import ../tests/drawn_stretches { any_stretch, bodies_along, each_kind_of_road_for, steps }
+import ./body { Body }
+import ./course { Course }
+import ./fixed { whole }
+import ./load { Load }
+import ./piece { Bend, Piece }
 
-const steps = 8
-
-// The body at even steps along a stretch of any length.
-fn Run.any_stretch(self, edit rng: Rng) -> List<Body> {
-  room = @last_station - @first_station
-  stride = min(any_length(edit rng, 16) * (1 << rng.between(4, 20)), room.div(steps, :down))
-  start = any_metres(edit rng, @first_station, @last_station - stride * steps)
-  List.filled_by(steps + 1, step => @course.body_at(start + stride * step))
+// A long stretch seldom has limits on its sway, so these are shorter than passage.tests draws.
+fn any_short_stretch(course: Course, edit rng: random.Rng) -> List<Body> {
+  any_stretch(course, least_bits: 4, most_bits: 36, edit rng)
 }
 
 // The places have to keep this close to a steady straight line, give or take rounding.
@@ -27,22 +26,24 @@ fn check_strays(places: [Vector], limit: Fixed, rounding: Metres) {
   }
 }
 
+// A point's limit has other terms, which could hide a wobble that's too low.
+fn check_heading(course: Course, bodies: [Body], sway: Sway) {
+  headings = [0, steps / 2, steps].map(step => course.heading_of(bodies[step]))
+  stray = units.wrap_angle(headings[0] + headings[2] - headings[1] * 2) / 2
+  expect stray.abs() <= sway.wobble + units.from_radians(0.000000000001)
+}
+
 test "no corner strays further than the body can sway" (seed: u64) {
   var rng = random.new(seed)
   load = any_load(edit rng)
-  road = if each(false, true) {
-    any_cornered_road_for(load, edit rng)
-  } else {
-    any_road_for(load, edit rng)
-  }
-
-  run = Run.new(road, load)
+  road = each_kind_of_road_for(load, edit rng)
+  course = course_of(road, load)
   for _ in 0..20 {
-    bodies = run.any_stretch(edit rng)
-    sway = run.course.sway_between(bodies[0], bodies[steps]) else continue
+    bodies = any_short_stretch(course, edit rng)
+    sway = course.sway_between(bodies[0], bodies[steps]) else continue
     for corner in 0..4 {
       places = bodies.map(body => body.corners()[corner])
-      check_strays(places, sway.of_body(run.course.shape), 0.000000001)
+      check_strays(places, sway.of_body(course.shape), 0.000000001)
     }
   }
 }
@@ -50,16 +51,11 @@ test "no corner strays further than the body can sway" (seed: u64) {
 test "no point on the ground strays further than the driver can see it sway" (seed: u64) {
   var rng = random.new(seed)
   load = any_load(edit rng)
-  road = if each(false, true) {
-    any_cornered_road_for(load, edit rng)
-  } else {
-    any_road_for(load, edit rng)
-  }
-
-  run = Run.new(road, load)
+  road = each_kind_of_road_for(load, edit rng)
+  course = course_of(road, load)
   for _ in 0..20 {
-    bodies = run.any_stretch(edit rng)
-    sway = run.course.sway_between(bodies[0], bodies[steps]) else continue
+    bodies = any_short_stretch(course, edit rng)
+    sway = course.sway_between(bodies[0], bodies[steps]) else continue
     point = Vector.from_point(any_point_around(bodies[0].front.to_point(), edit rng))
     places = bodies.map(body => body.in_own_axes(point))
 
@@ -78,17 +74,13 @@ test "no point on the ground strays further than the driver can see it sway" (se
 test "neither a corner nor the heading strays too far on the tightest reverse bend" {
   between = Piece.arc(each(0.1, 0.4, 2), :right(0.6))
   road = road_of([Piece.arc(2, :left(0.6)), between, Piece.arc(2, :left(0.6))])
-  run = Run.new(road, Load.new(0, 1, 200, 200))
+  course = course_of(road, Load.new(0, 1, 200, 200))
   for centimetres in 190..400 {
     station = Metres(centimetres).div(100, :down)
-    bodies = List.filled_by(steps + 1, step => run.course.body_at(station + Metres(0.001) * step))
-    sway = try run.course.sway_between(bodies[0], bodies[steps])
-    check_strays(bodies.map(body => body.corners()[2]), sway.of_body(run.course.shape), 0.000000001)
-
-    // A corner's limit has other terms, which could hide a wobble that's too low.
-    headings = [0, steps / 2, steps].map(step => run.course.heading_of(bodies[step]))
-    stray = units.wrap_angle(headings[0] + headings[2] - headings[1] * 2) / 2
-    expect stray.abs() <= sway.wobble + units.from_radians(0.000000000001)
+    bodies = bodies_along(course, station, 0.001)
+    sway = try course.sway_between(bodies[0], bodies[steps])
+    check_strays(bodies.map(body => body.corners()[2]), sway.of_body(course.shape), 0.000000001)
+    check_heading(course, bodies, sway)
   }
 }
 
@@ -100,20 +92,17 @@ test "nothing strays too far as a bogie crosses a corner, or as one lies between
   usual = Piece.arc(spacing * 2, each(Bend.straight, :left(least), :right(least)))
   corner = Piece.arc(spacing.div(each(10_000, 100), :down), :left(least))
   road = road_of([usual, corner, usual])
-  run = Run.new(road, load)
+  course = course_of(road, load)
   stride = spacing.div(each(200, 40), :down)
   for twentieths in 0..25 {
     start = usual.length + spacing.div(20, :down) * twentieths - stride * (steps / 2)
-    bodies = List.filled_by(steps + 1, step => run.course.body_at(start + stride * step))
-    sway = try run.course.sway_between(bodies[0], bodies[steps])
+    bodies = bodies_along(course, start, stride)
+    sway = try course.sway_between(bodies[0], bodies[steps])
     check_strays(
       bodies.map(body => body.front),
       sway.of_body(Shape.new(Load.new(0, 1, 0, 0))),
       0.000000001,
     )
-
-    headings = [0, steps / 2, steps].map(step => run.course.heading_of(bodies[step]))
-    stray = units.wrap_angle(headings[0] + headings[2] - headings[1] * 2) / 2
-    expect stray.abs() <= sway.wobble + units.from_radians(0.000000000001)
+    check_heading(course, bodies, sway)
   }
 }
