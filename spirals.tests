@@ -176,14 +176,3 @@ test error_bound_of {
   9_000_000_000, 537_300   => 0.000000003
   9_000_000_000, 4_194_304 => 0.000000009
 }
-
-test "a message gives the limit that was broken" {
-  expect "{Refusal.too_tight(2)}"
-    == "piece 2 is too tight: a radius has to be at least 0.001 m, "
-      + "and at least 1/9000 of the piece's length"
-  expect "{Refusal.winds_too_much(40)}"
-    == "piece 40 makes the road wind too much: the pieces' lengths, "
-      + "each divided by its least radius, can add up to 100000 at most"
-  expect "{QueryError.off_grid(point(1.5, 300_000_000))}"
-    == "(1.5, 300000000) is beyond the grid's edge, at 250000000 m"
-}

@@ -1,7 +1,7 @@
 // Which refusal a caller gets when several apply, and what each one says.
 
-import spirals { Load, Metres, Piece, Point, Run }
-import ./common { girder, road_of }
+import spirals { BadDimension, Load, Metres, Piece, QueryError, Refusal, Run, RunRefusal }
+import ./common { girder, point, road_of }
 
 fn road_refusal(pieces: [Piece]) -> Text? {
   _ = road_of(pieces) catch refusal { return "{refusal}" }
@@ -29,7 +29,7 @@ test "every piece is checked before any can leave the grid" {
 
 test "a missing piece or a negative margin comes before an obstacle beyond the grid" {
   road = road_of([Piece.straight(200)])
-  beyond = Point { x: 300_000_000, y: 0 }
+  beyond = point(300_000_000, 0)
   expect road.nearest_on(1, :pole(beyond)) fails refusal
     and "{refusal}" == "the road has no piece 1"
   expect road.nearest_on(0, :pole(beyond)) fails refusal
@@ -49,8 +49,24 @@ test load_refusal {
   3, 5, 201  => "a load's rear overhang has to be from 0 to 200 m"
 }
 
+expect "{BadDimension.spacing}" == "a load's bogie spacing has to be from 1 to 200 m"
+
+expect "{RunRefusal.cannot_steer(1)}"
+  == "the load can't steer piece 1: a radius has to be at least three fifths of the bogie spacing"
+
 test "a road that's too short for a load says so" {
   road = road_of([Piece.straight(39)])
   expect Run.new(road, girder()) fails refusal
     and "{refusal}" == "the road is too short for both of the load's bogies"
+}
+
+test "a message gives the limit that was broken" {
+  expect "{Refusal.too_tight(2)}"
+    == "piece 2 is too tight: a radius has to be at least 0.001 m, "
+      + "and at least 1/9000 of the piece's length"
+  expect "{Refusal.winds_too_much(40)}"
+    == "piece 40 makes the road wind too much: the pieces' lengths, "
+      + "each divided by its least radius, can add up to 100000 at most"
+  expect "{QueryError.off_grid(point(1.5, 300_000_000))}"
+    == "(1.5, 300000000) is beyond the grid's edge, at 250000000 m"
 }

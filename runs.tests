@@ -1,28 +1,10 @@
-// Worked cases for a long load, as a caller sees it.
+// Worked cases for a long load's run.
 
-import spirals {
-  BadDimension, Load, LoadClearance, Metres, Obstacle, Piece, Placing, Radians, Road, Run,
-  RunRefusal,
-}
-import ./common { girder, point, pole, road_of }
+import ./tests/common { girder, point, pole, road_of }
 
 const straight = [Piece.straight(200)]
 const arc = [Piece.arc(150, :left(50))]
 const ramp = [Piece.arc(400, :left(24))]
-
-test "a load's limits are included" {
-  expect Load.new(0, 1, 0, 0) succeeds
-  expect Load.new(50, 200, 200, 200) succeeds
-}
-
-test "a load is refused for the first dimension that's at fault" {
-  expect Load.new(each(-1, -0.000000001, 50.000000001), each(40, 0), 5, 10) fails :width
-  expect Load.new(3, each(0.999, 200.000000001), each(5, -1), 10) fails :spacing
-  expect Load.new(3, 40, each(-0.000000001, 200.000000001), each(10, -1)) fails :front_overhang
-  expect Load.new(3, 40, 5, each(-0.000000001, 200.001)) fails :rear_overhang
-}
-
-expect "{BadDimension.spacing}" == "a load's bogie spacing has to be from 1 to 200 m"
 
 fn ends_of_run(pieces: [Piece]) -> (Metres, Metres) {
   road = road_of(pieces)
@@ -87,9 +69,6 @@ test "a straight as long as the spacing has one place, whichever way it points" 
   expect Run.new(road, girder()).first_station == 40
 }
 
-expect "{RunRefusal.cannot_steer(1)}"
-  == "the load can't steer piece 1: a radius has to be at least three fifths of the bogie spacing"
-
 fn placing_on(pieces: [Piece], front_station: Metres, heading: Radians = 0) -> Placing? {
   road = road_of(pieces, heading)
   Run.new(road, girder()).placing_at(front_station)
@@ -139,7 +118,7 @@ fn passing(
   Run.new(road, load).clearance(obstacle, margin)
 }
 
-const bend = [
+const tight_bend = [
   Piece.straight(100),
   Piece.spiral(30, :straight, :left(40)),
   Piece.arc(35, :left(40)),
@@ -159,9 +138,9 @@ test "the least distance over the whole run" {
   expect is_at(arc, pole(40, 50), 4.325757)
   expect is_at(arc, pole(0, 50), 44.325757)
   expect is_at(arc, :wall(point(58, 0), point(58, 100)), 1.966731)
-  expect is_at(bend, pole(85, -4), 1.034395)
-  expect is_at(bend, pole(135, 20), 4.152989)
-  expect is_at(bend, :wall(point(130, 15), point(138, 30)), 3.362221)
+  expect is_at(tight_bend, pole(85, -4), 1.034395)
+  expect is_at(tight_bend, pole(135, 20), 4.152989)
+  expect is_at(tight_bend, :wall(point(130, 15), point(138, 30)), 3.362221)
   expect is_at(ramp, pole(0, 24), 11.766499)
   expect passing(straight, pole(100, 4), 0, Load.new(0, 1, 0, 0)).distance == 4
 }
@@ -179,7 +158,7 @@ test "both ends of the run count, with the body hanging over the road's ends" {
 test "the tail swings outside a bend" {
   wall = passing(arc, :wall(point(58, 0), point(58, 100)))
   expect wall.body_point == wall.placing.rear_right and wall.obstacle_point.x == 58
-  expect (passing(bend, pole(85, -4)).placing.front_station - 135.27).abs() < 0.05
+  expect (passing(tight_bend, pole(85, -4)).placing.front_station - 135.27).abs() < 0.05
 }
 
 test "a load cuts inside a bend, and strikes a pole that's clear of the line" {
@@ -214,7 +193,7 @@ test is_clear {
 }
 
 test "a negative margin, or an obstacle beyond the grid, is refused" {
-  beyond = point(0, spirals.max_coordinate + 0.000000001)
+  beyond = point(0, max_coordinate + 0.000000001)
   obstacle: Obstacle = each(:pole(beyond), :wall(beyond, point(0, 0)), :wall(point(0, 0), beyond))
   expect passing(straight, obstacle) fails :off_grid(named) and named == beyond
   expect passing(straight, obstacle, -0.000000001) fails :negative_margin
