@@ -4,7 +4,9 @@
 
 pub module
 
-part runs, entries, proofs/layout, proofs/ties
+part runs, entries
+part inner/checking, inner/laying, inner/measuring, inner/error_bounds, inner/specs
+part proofs/layout, proofs/ties
 
 import ./core/body { Body }
 import ./core/bounds { Tree }
@@ -135,30 +137,6 @@ pub type Road {
     plans.fits_format(piece) and @spans[i].end_station == @spans[i].start_station + piece.length
   }
 
-// ACCURACY.md puts the drift of n segments over L metres under (n + 1) (L + 1) 2^-82 m. The bound
-// is the next whole nanometre above that, and one more for the answer itself.
-spec fn just_covers_drift(bound: Metres, length: Metres, segment_count: Int) -> Bool {
-  drift = (segment_count + 1) * (length + 1).units
-  (bound.units - 2) * (1 << 82) <= drift < (bound.units - 1) * (1 << 82)
-}
-
-// In nanometres.
-spec fn total_length(pieces: [Piece]) -> Int { pieces.sum(piece => piece.length.units) }
-
-spec fn total_winding(pieces: [Piece]) -> Int { pieces.sum(piece => plans.exact_winding(piece)) }
-
-// Whether it's the first piece that takes the sum of the windings past the limit.
-spec fn passes_winding_limit(pieces: [Piece], index: Size) -> Bool {
-  index < pieces.size
-    and total_winding(pieces[..index]) <= 100_000 < total_winding(pieces[..=index])
-}
-
-// Whether no piece is of no length or too tight, and the road's length can be held.
-spec fn are_well_formed(pieces: [Piece]) -> Bool {
-  total_length(pieces) <= Int.max_value()
-    and every piece in pieces { piece.length > 0 and plans.fits_format(piece) }
-}
-
 // Lays the pieces end to end. Each sets off with the position and heading that the last ended on.
 pub fn Road.new(start: Pose, pieces: [Piece]) -> Road fails Refusal {
   claim never panics
@@ -189,46 +167,7 @@ pub fn Road.new(start: Pose, pieces: [Piece]) -> Road fails Refusal {
 
   check_pieces(pieces)
   check_winding(pieces)
-  if not start.point.is_on_grid() { fail :leaves_grid(0) }
-
-  var spans = List<Span>(), segments = List<Segment>(), joint = Joint.first(start)
-  spec var firsts: List<Size> = [0]
-  for index, piece in pieces {
-    invariant spans.size == index and are_shared_out(segments, spans, firsts)
-    invariant joint.station.units == total_length(pieces[..index])
-    invariant if index == 0 {
-      joint.pose() == start.wrapped()
-    } else {
-      spans[0].start_station == 0 and spans[0].start == start.wrapped()
-    }
-
-    prove total_length(pieces[..index + 1]) == (joint.station + piece.length).units
-    spec earlier = segments
-    end = lay(index, piece, joint, edit segments)
-    span = Span {
-      start_station: joint.station,
-      end_station: end.station,
-      start: joint.pose(),
-      end: end.pose(),
-    }
-
-    proof one_more_span(earlier, segments, spans, firsts, span, joint, end)
-    spans.push(span)
-    joint = end
-    spec firsts = firsts + [segments.size]
-  }
-
-  tree = Tree.new(segments.map(segment => segment.outline()))
-  error_bound = error_bound_of(joint.station, segments.size)
-  Road {
-    spans,
-    length: joint.station,
-    error_bound,
-    pieces,
-    segments,
-    tree,
-    firsts: proof_only(firsts),
-  }
+  lay_road(start, pieces)
 }
 
 // The position and heading at a station, or none if that's beyond either end of the road. The
@@ -338,187 +277,4 @@ pub fn Road.clearance(self, obstacle: Obstacle, margin: Metres) -> Clearance fai
 
   nearest = @nearest(obstacle)
   Clearance { is_clear: nearest.distance - @error_bound > margin, nearest }
-}
-
-fn Road.nearest_among(self, first: Size, end: Size, obstacle: Obstacle) -> Nearest
-    fails QueryError {
-  proved require first < end <= @segments.size
-  claim never panics
-  claim succeeds == obstacle.is_on_grid()
-  claim if fails { fails :off_grid(point) and point == obstacle.stray_end() }
-  claim if succeeds {
-    @has_place(result)
-      and @has_measured(obstacle, result)
-      and any i in first..end { @segments[i].piece == result.piece }
-  }
-
-  claim if succeeds {
-    result.distance >= 0 and @has_none_nearer(first, end, obstacle, result.distance)
-  }
-
-  (from, to) = obstacle.ends()
-  if not from.is_on_grid() { fail :off_grid(from) }
-  if not to.is_on_grid() { fail :off_grid(to) }
-
-  target = Target.new(obstacle)
-  closest = search.closest(@segments, @tree, first, end, target)
-  segment = @segments[closest.segment]
-  proof lies_in_its_span(self, closest.segment)
-  obstacle_point = target.nearest_to(segment.position_at(closest.at))
-  root = closest.squared_distance.root()
-  distance = units.to_metres(root)
-  prove every less: Metres {
-    if 0 < less < distance { @keeps_away(first, end, obstacle, less) }
-  } by {
-    nanometre_covers_ties(closest, root.steps() >> 62, less)
-  }
-
-  Nearest {
-    piece: segment.piece,
-    station: segment.station_at(closest.at),
-    pose: segment.pose_at(closest.at),
-    obstacle_point: obstacle_point.to_point(),
-    distance,
-    side: segment.side_of(closest.at, obstacle_point),
-  }
-}
-
-// Whether the search's bounds put every place on the segments in first..end this far from an
-// obstacle, or further.
-spec fn Road.keeps_away(self, first: Int, end: Int, obstacle: Obstacle, distance: Metres) -> Bool {
-  opaque
-  obstacle.is_on_grid() and 0 <= first and end <= @segments.size and every i in first..end {
-    search.is_ruled_out(@segments[i], Target.new(obstacle), square_of(distance))
-  }
-}
-
-// The same, for every distance that's even a nanometre less than this one.
-spec fn Road.has_none_nearer(
-  self,
-  first: Int,
-  end: Int,
-  obstacle: Obstacle,
-  distance: Metres,
-) -> Bool {
-  every less: Metres {
-    if 0 < less < distance { @keeps_away(first, end, obstacle, less) }
-  }
-}
-
-// In an Area's steps, rounded up.
-spec fn square_of(distance: Metres) -> Int {
-  opaque
-  distance.units * distance.units * (1 << 68) / 1_000_000_000_000_000_000 + 1
-}
-
-// Whether its station is on the piece that it names.
-spec fn Road.has_place(self, nearest: Nearest) -> Bool {
-  @spans.get(nearest.piece) is some(span)
-    and span.start_station <= nearest.station <= span.end_station
-}
-
-// Whether its piece, station, pose and distance are all those of one place on the road.
-spec fn Road.has_measured(self, obstacle: Obstacle, nearest: Nearest) -> Bool {
-  opaque
-  any place: search.Closest { @is_measured_at(place, obstacle, nearest) }
-}
-
-spec fn Road.is_measured_at(
-  self,
-  place: search.Closest,
-  obstacle: Obstacle,
-  nearest: Nearest,
-) -> Bool {
-  obstacle.is_on_grid()
-    and place.is_in_range()
-    and @segments.get(place.segment) is some(segment)
-    and place.is_on(segment, Target.new(obstacle))
-    and nearest.piece == segment.piece
-    and nearest.station == segment.station_at(place.at)
-    and nearest.pose == segment.pose_at(place.at)
-    and nearest.distance == units.to_metres(place.squared_distance.root())
-}
-
-fn check_pieces(pieces: [Piece]) fails Refusal {
-  claim never panics
-  claim if succeeds {
-    every count in 0..=pieces.size { total_length(pieces[..count]) <= Int.max_value() }
-  }
-
-  claim if succeeds {
-    pieces.size > 0 and every piece in pieces { piece.length > 0 and plans.fits_format(piece) }
-  }
-
-  claim if fails :too_tight(index) { index < pieces.size and not plans.fits_format(pieces[index]) }
-  claim if fails :no_pieces { pieces.is_empty() }
-  claim if fails :no_length(index) { index < pieces.size and pieces[index].length <= 0 }
-  claim if fails :too_long(index) {
-    index < pieces.size and total_length(pieces[..=index]) > Int.max_value()
-  }
-
-  if pieces.is_empty() { fail :no_pieces }
-
-  var length: Metres = 0
-  for index, piece in pieces {
-    if piece.length <= 0 { fail :no_length(index) }
-    if plans.is_too_tight(piece) { fail :too_tight(index) }
-    length = length.checked_add(piece.length) else fail :too_long(index)
-  }
-}
-
-fn check_winding(pieces: [Piece]) fails Refusal {
-  proved require every piece in pieces { piece.length > 0 and plans.fits_format(piece) }
-  claim never panics
-  claim succeeds == (total_winding(pieces) <= 100_000)
-  claim if fails {
-    fails :winds_too_much(index) and passes_winding_limit(pieces, index)
-  }
-
-  var winding = 0
-  for index, piece in pieces {
-    winding += plans.winding(piece)
-    if winding > max_winding { fail :winds_too_much(index) }
-  }
-}
-
-// Adds a piece's segments, and returns where it ends.
-fn lay(index: Size, piece: Piece, start: Joint, edit segments: List<Segment>) -> Joint
-    fails Refusal {
-  proved require leads_to(segments, start)
-  proved require piece.length > 0 and plans.fits_format(piece)
-  proved require (start.station + piece.length).units <= Int.max_value()
-  claim never panics
-  claim if fails { fails :leaves_grid(named) and named == index }
-  claim if succeeds { leads_to(segments, result) }
-  claim if succeeds { result.station == start.station + piece.length }
-  claim if succeeds { extends(segments, old segments, index, start, result) }
-
-  var joint = start
-  for shape in plans.split(piece) {
-    // Each segment starts on the joint that the last one ended on.
-    invariant leads_to(segments, joint)
-    invariant _rest.piece == piece and joint.station == start.station + _rest.done
-    decreases (piece.length - joint.station + start.station).units
-
-    segment = Segment.new(index, joint, shape)
-    if not segment.is_on_grid() { fail :leaves_grid(index) }
-    joint = segment.end
-    segments.push(segment)
-  }
-
-  joint
-}
-
-fn error_bound_of(length: Metres, segment_count: Size) -> Metres {
-  require length > 0
-  claim just_covers_drift(result, length, segment_count)
-
-  // Rounding an answer, and cutting a search short, cost under a nanometre together.
-  rounding = units.nanometre
-
-  // The first joint and each segment are off by under 2^-82 m, and under 2^-82 radians, which
-  // swings the rest of the road. ACCURACY.md works these figures out.
-  reach = i128(length.units) + Metres(1).units
-  drift = Metres.units(Int((reach * (segment_count + 1)) >> 82) + 1)
-  rounding + drift
 }
