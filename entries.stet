@@ -25,14 +25,7 @@ Entry is Shown {
 pub fn Road.entry(self, obstacle: Obstacle, margin: Metres) -> Entry fails QueryError {
   claim never panics
   claim terminates
-  claim if margin < 0 {
-    fails :negative_margin
-  } else if not obstacle.is_on_grid() {
-    fails :off_grid(point) and point == obstacle.stray_end()
-  } else {
-    succeeds
-  }
-
+  claim if fault_in(obstacle, margin) is some(fault) { fails fault } else { succeeds }
   claim if succeeds {
     any Road.clearance(road, asked, at) returned found {
       identical(road, self)
@@ -85,14 +78,7 @@ LoadEntry is Shown {
 pub fn Run.entry(self, obstacle: Obstacle, margin: Metres) -> LoadEntry fails QueryError {
   claim never panics
   claim terminates
-  claim if margin < 0 {
-    fails :negative_margin
-  } else if not obstacle.is_on_grid() {
-    fails :off_grid(point) and point == obstacle.stray_end()
-  } else {
-    succeeds
-  }
-
+  claim if fault_in(obstacle, margin) is some(fault) { fails fault } else { succeeds }
   claim if succeeds {
     any Run.clearance(run, asked, at) returned found {
       identical(run, self)

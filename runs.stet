@@ -135,14 +135,7 @@ pub fn Run.placing_at(self, front_station: Metres) -> Placing? {
 pub fn Run.clearance(self, obstacle: Obstacle, margin: Metres) -> LoadClearance fails QueryError {
   claim never panics
   claim terminates
-  claim if margin < 0 {
-    fails :negative_margin
-  } else if not obstacle.is_on_grid() {
-    fails :off_grid(point) and point == obstacle.stray_end()
-  } else {
-    succeeds
-  }
-
+  claim if fault_in(obstacle, margin) is some(fault) { fails fault } else { succeeds }
   claim if succeeds { result.is_clear == (result.distance > margin + @error_bound) }
   claim if succeeds { @placing_at(result.placing.front_station) == result.placing }
   claim if succeeds and result.distance == 0 { result.body_point == result.obstacle_point }

@@ -115,7 +115,6 @@ pub type Road {
   // The segments of piece n are those in firsts[n]..firsts[n + 1].
   firsts: ProofOnly<List<Size>>,
 }
-  claim @error_bound >= 0.000000002
   claim just_covers_drift(@error_bound, @length, @segments.size)
 
   // There are no gaps, either in what callers see or in the 128-bit numbers beneath.
@@ -247,14 +246,7 @@ pub fn Road.nearest_on(self, piece: Int, obstacle: Obstacle) -> Nearest fails Qu
 pub fn Road.clearance(self, obstacle: Obstacle, margin: Metres) -> Clearance fails QueryError {
   claim never panics
   claim terminates
-  claim if margin < 0 {
-    fails :negative_margin
-  } else if not obstacle.is_on_grid() {
-    fails :off_grid(point) and point == obstacle.stray_end()
-  } else {
-    succeeds
-  }
-
+  claim if fault_in(obstacle, margin) is some(fault) { fails fault } else { succeeds }
   claim if succeeds { Road.nearest(self, obstacle) returned result.nearest }
   claim if succeeds {
     result.is_clear == (result.nearest.distance > margin + @error_bound)

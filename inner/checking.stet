@@ -2,22 +2,9 @@
 
 part of spirals
 
+// Road.new's claims say when each of these refusals is given.
 fn check_pieces(pieces: [Piece]) fails Refusal {
   claim never panics
-  claim if succeeds {
-    every count in 0..=pieces.size { total_length(pieces[..count]) <= Int.max_value() }
-  }
-
-  claim if succeeds {
-    pieces.size > 0 and every piece in pieces { piece.length > 0 and plans.fits_format(piece) }
-  }
-
-  claim if fails :too_tight(index) { index < pieces.size and not plans.fits_format(pieces[index]) }
-  claim if fails :no_pieces { pieces.is_empty() }
-  claim if fails :no_length(index) { index < pieces.size and pieces[index].length <= 0 }
-  claim if fails :too_long(index) {
-    index < pieces.size and total_length(pieces[..=index]) > Int.max_value()
-  }
 
   if pieces.is_empty() { fail :no_pieces }
 

@@ -27,6 +27,12 @@ spec fn just_covers_drift(bound: Metres, length: Metres, segment_count: Int) -> 
   (bound.units - 2) * (1 << 82) <= drift < (bound.units - 1) * (1 << 82)
 }
 
+// What a clearance or an entry is refused for, if anything.
+spec fn fault_in(obstacle: Obstacle, margin: Metres) -> QueryError? {
+  if margin < 0 { return :negative_margin }
+  if obstacle.stray_end() is some(point) { :off_grid(point) } else { none }
+}
+
 // Whether the search's bounds put every place on the segments in first..end this far from an
 // obstacle, or further.
 spec fn Road.keeps_away(self, first: Int, end: Int, obstacle: Obstacle, distance: Metres) -> Bool {
