@@ -17,7 +17,7 @@ import ./core/passage
 import ./core/piece as plans
 import ./core/profile { Stage }
 import ./core/search
-import ./core/segment as laid { Joint, Segment }
+import ./core/segment as laid { Joint, Segment, segment_at }
 import ./core/series
 import ./core/target as targets { Target }
 import ./core/units
@@ -193,9 +193,8 @@ pub fn Road.pose_at(self, station: Metres) -> Pose? {
   proof stations_are_on_road(self)
   if not (0 <= station <= @length) { return none }
 
-  index = @segments.partition_point(each => each.start.station <= station) - 1
-  proof joints_agree(self, index, station)
-  segment = @segments[index]
+  segment = segment_at(@segments, station)
+  proof joints_agree(self, segment, station)
   segment.pose_at(segment.fraction_at(station))
 }
 

@@ -7,7 +7,7 @@ import ./body { Body, Shape }
 import ./fixed { Area, Fixed, Fraction, area, ratio, whole }
 import ./load { Load }
 import ./profile { Stage, Track, bending_under }
-import ./segment { Segment }
+import ./segment { Segment, covers, reaches, segment_at }
 import ./series { max_velocity }
 import ./sizes { product_is_within }
 import ./sway { Sway }
@@ -25,14 +25,6 @@ pub type Course {
 }
   claim @stages.size > 0
   claim covers(@segments, @last_station) and @load.spacing <= @first_station <= @last_station
-
-// Whether the segments run without a gap from station 0 to this one.
-pub spec fn covers(segments: [Segment], length: Metres) -> Bool {
-  segments.size > 0
-    and segments[0].start.station == 0
-    and segments[segments.size - 1].end.station == length
-    and every i in 1..segments.size { segments[i].start == segments[i - 1].end }
-}
 
 // Returns none if the road has no place for both bogies.
 pub fn Course.new(
@@ -202,11 +194,6 @@ fn has_room(segments: [Segment], load: Load, station: Metres) -> Bool {
   shortfall(chord, spacing) <= allowance(spacing)
 }
 
-spec fn reaches(segments: [Segment], station: Metres) -> Bool {
-  covers(segments, segments[segments.size - 1].end.station)
-    and 0 <= station <= segments[segments.size - 1].end.station
-}
-
 fn position_at(segments: [Segment], station: Metres) -> Vector {
   proved require reaches(segments, station)
   claim never panics
@@ -214,14 +201,6 @@ fn position_at(segments: [Segment], station: Metres) -> Vector {
 
   segment = segment_at(segments, station)
   segment.position_at(segment.fraction_at(station))
-}
-
-fn segment_at(segments: [Segment], station: Metres) -> read Segment {
-  proved require reaches(segments, station)
-  claim never panics
-  claim result.start.station <= station <= result.end.station
-
-  segments[segments.partition_point(each => each.start.station <= station) - 1]
 }
 
 // How far a chord's square is under the spacing's.

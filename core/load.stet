@@ -1,6 +1,6 @@
 // A long load's dimensions, and the bends that it can take.
 
-import ./piece { Bend, Piece }
+import ./piece { Bend, Piece, least_radius }
 import ./units { Metres }
 
 // Seen from above, the body is a rectangle on the axis through two bogies, which are `spacing`
@@ -72,11 +72,8 @@ pub fn Load.can_steer(self, piece: Piece) -> Bool {
   claim never panics
   claim result == not @is_defeated_by(piece)
 
-  least_radius = (@spacing * 3).div(5, :up)
-  [piece.start, piece.end].all(bend => match bend {
-    :straight => true
-    :left(radius) | :right(radius) => radius >= least_radius
-  })
+  radius = least_radius(piece) else return true
+  radius >= (@spacing * 3).div(5, :up)
 }
 
 // On a road that the load can steer, the bogies are less than this far apart along the road. Up to

@@ -64,15 +64,21 @@ spec fn winding_at(bend: Bend, length: Metres) -> Int {
   }
 }
 
+// Curvature changes steadily, so a piece is tightest at one of its ends. A straight has no radius.
+pub fn least_radius(piece: Piece) -> Metres? {
+  match (piece.start, piece.end) {
+    (:straight, :straight) => none
+    (:straight, :left(radius) | :right(radius)) => radius
+    (:left(radius) | :right(radius), :straight) => radius
+    (:left(first) | :right(first), :left(last) | :right(last)) => min(first, last)
+  }
+}
+
 pub fn is_too_tight(piece: Piece) -> Bool {
   claim result == not fits_format(piece)
 
-  [piece.start, piece.end].any(bend => match bend {
-    :straight => false
-    :left(radius) | :right(radius) => {
-      radius < min_radius or piece.length.units > i128(radius.units) * max_turn
-    }
-  })
+  radius = least_radius(piece) else return false
+  radius < min_radius or piece.length.units > i128(radius.units) * max_turn
 }
 
 // How many whole times its least radius goes into its length.
@@ -81,13 +87,8 @@ pub fn winding(piece: Piece) -> Int {
   claim never panics
   claim result == exact_winding(piece) and result <= max_turn
 
-  radii = [piece.start, piece.end].filter_map(bend => match bend {
-    :straight => none
-    :left(radius) | :right(radius) => radius
-  })
-
-  least = radii.min() else return 0
-  piece.length.units / least.units
+  radius = least_radius(piece) else return 0
+  piece.length.units / radius.units
 }
 
 // Walks along a piece, and halves its stride whenever the next part would converge slowly. That

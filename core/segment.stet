@@ -194,3 +194,25 @@ pub fn Segment.position_at(self, at: Fraction) -> Vector {
 fn Segment.heading_at(self, at: Fraction) -> Fixed {
   wrap_angle(@start.heading + @sweep.turn_at(at))
 }
+
+// Whether the segments run without a gap from station 0 to this one.
+pub spec fn covers(segments: [Segment], length: Metres) -> Bool {
+  segments.size > 0
+    and segments[0].start.station == 0
+    and segments[segments.size - 1].end.station == length
+    and every i in 1..segments.size { segments[i].start == segments[i - 1].end }
+}
+
+pub spec fn reaches(segments: [Segment], station: Metres) -> Bool {
+  covers(segments, segments[segments.size - 1].end.station)
+    and 0 <= station <= segments[segments.size - 1].end.station
+}
+
+// At a joint, it's the segment that starts there, if one does.
+pub fn segment_at(segments: [Segment], station: Metres) -> read Segment {
+  proved require reaches(segments, station)
+  claim never panics
+  claim result.start.station <= station <= result.end.station
+
+  segments[segments.partition_point(each => each.start.station <= station) - 1]
+}

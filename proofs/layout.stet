@@ -82,13 +82,13 @@ spec fn has_joint(segment: Segment, station: Metres, pose: Pose) -> Bool {
 }
 
 // If a span starts or ends at a station, any segment that reaches that station has the same joint.
-proof fn joints_agree(road: Road, index: Int, station: Metres) {
-  require 0 <= index < road.segments.size
-  require road.segments[index].start.station <= station <= road.segments[index].end.station
+proof fn joints_agree(road: Road, segment: Segment, station: Metres) {
+  require road.segments.has(segment), segment.start.station <= station <= segment.end.station
   claim every piece, span in road.spans {
-    (if station == span.start_station { has_joint(road.segments[index], station, span.start) })
-      and (if station == span.end_station { has_joint(road.segments[index], station, span.end) })
+    (if station == span.start_station { has_joint(segment, station, span.start) })
+      and (if station == span.end_station { has_joint(segment, station, span.end) })
   } by {
+    index = road.segments.find(segment) else 0
     only_neighbours_meet(road.segments, index, road.firsts[piece], station)
     only_neighbours_meet(road.segments, index, road.firsts[piece + 1] - 1, station)
   }
