@@ -2,8 +2,8 @@
 
 part of spirals
 
-pub type Load = loads.Load
-pub type BadDimension = loads.BadDimension
+pub type Load = load.Load
+pub type BadDimension = load.BadDimension
 
 // Why a load can't follow a road. The number is the index of a piece.
 pub type RunRefusal = cannot_steer(Size) | too_short

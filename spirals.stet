@@ -12,14 +12,14 @@ import ./core/body { Body }
 import ./core/bounds { Tree }
 import ./core/course { Course }
 import ./core/fixed
-import ./core/load as loads
+import ./core/load
 import ./core/passage
-import ./core/piece as plans
+import ./core/piece { exact_winding, fits_format, is_too_tight, split, winding }
 import ./core/profile { Stage }
 import ./core/search
-import ./core/segment as laid { Joint, Segment, segment_at }
+import ./core/segment { Joint, Segment, segment_at }
 import ./core/series
-import ./core/target as targets { Target }
+import ./core/target { Target }
 import ./core/units
 
 // A length or a coordinate, as an exact decimal with nine places.
@@ -29,15 +29,15 @@ pub type Metres = units.Metres
 pub type Radians = units.Radians
 
 pub type Point = units.Point
-pub type Pose = laid.Pose
-pub type Side = laid.Side
-pub type Bend = plans.Bend
-pub type Piece = plans.Piece
-pub type Obstacle = targets.Obstacle
+pub type Pose = segment.Pose
+pub type Side = segment.Side
+pub type Bend = piece.Bend
+pub type Piece = piece.Piece
+pub type Obstacle = target.Obstacle
 
 pub const max_coordinate: Metres = units.max_coordinate
-pub const min_radius: Metres = plans.min_radius
-pub const max_turn = plans.max_turn
+pub const min_radius: Metres = piece.min_radius
+pub const max_turn = piece.max_turn
 pub const max_terms = series.max_terms
 
 // The most that a road's windings can add up to, which limits its memory. A piece's winding is its
@@ -133,7 +133,7 @@ pub type Road {
   // It keeps the pieces that it was laid from.
   claim @pieces.size == @spans.size
   claim every i, piece in @pieces {
-    plans.fits_format(piece) and @spans[i].end_station == @spans[i].start_station + piece.length
+    fits_format(piece) and @spans[i].end_station == @spans[i].start_station + piece.length
   }
 
 // Lays the pieces end to end. Each sets off with the position and heading that the last ended on.
@@ -147,10 +147,10 @@ pub fn Road.new(start: Pose, pieces: [Piece]) -> Road fails Refusal {
   }
 
   claim if succeeds {
-    every piece in pieces { piece.length > 0 and plans.fits_format(piece) }
+    every piece in pieces { piece.length > 0 and fits_format(piece) }
   }
 
-  claim if fails :too_tight(index) { index < pieces.size and not plans.fits_format(pieces[index]) }
+  claim if fails :too_tight(index) { index < pieces.size and not fits_format(pieces[index]) }
   claim if fails :no_pieces { pieces.is_empty() }
   claim if fails :no_length(index) { index < pieces.size and pieces[index].length <= 0 }
   claim if fails :too_long(index) {

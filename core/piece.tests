@@ -24,7 +24,7 @@ test winding {
   Piece.spiral(100, :right(50), :right(8)) => 12
 }
 
-fn part_lengths(piece: Piece) -> List<Metres> { split(piece).map(each_part => each_part.length) }
+fn part_lengths(piece: Piece) -> List<Metres> { split(piece).map(part => part.length) }
 
 test part_lengths {
   Piece.straight(4_096)                                  => [4_096]
@@ -40,7 +40,7 @@ type Short = Piece where 0 < it.length <= 100_000
 test "the parts cover a piece exactly, and each converges quickly" (piece: Short) {
   if is_too_tight(piece) { return }
   expect part_lengths(piece).sum() == piece.length
-  expect split(piece).all(each_part => each_part.sweep.converges_quickly())
+  expect split(piece).all(part => part.sweep.converges_quickly())
 }
 
 // Either end may be straight, and any winding is about as likely as twice that.

@@ -68,23 +68,23 @@ pub type Segment {
   claim @length >= 0 and @length.is_within(4_096) and @sweep.is_gentle()
   claim @end.heading == wrap_angle(@start.heading + @sweep.turn_at(whole))
 
-pub fn Segment.new(piece: Size, start: Joint, shape: Part) -> Segment {
-  proved require shape.fits_series() and start.is_sound() and start.position.is_on_grid()
-  proved require (start.station + shape.length).units <= Int.max_value()
+pub fn Segment.new(piece: Size, start: Joint, part: Part) -> Segment {
+  proved require part.fits_series() and start.is_sound() and start.position.is_on_grid()
+  proved require (start.station + part.length).units <= Int.max_value()
   claim never panics
   claim result.piece == piece and result.start == start
-  claim result.end.station == start.station + shape.length
+  claim result.end.station == start.station + part.length
 
-  length = from_metres(shape.length)
-  series = Series.new(start.direction, shape.sweep, length)
+  length = from_metres(part.length)
+  series = Series.new(start.direction, part.sweep, length)
   end = Joint {
-    station: start.station + shape.length,
+    station: start.station + part.length,
     position: start.position.plus(series.offset_at(whole)),
     direction: series.end_direction,
-    heading: wrap_angle(start.heading + shape.sweep.turn_at(whole)),
+    heading: wrap_angle(start.heading + part.sweep.turn_at(whole)),
   }
 
-  Segment { piece, start, end, length, sweep: shape.sweep, series }
+  Segment { piece, start, end, length, sweep: part.sweep, series }
 }
 
 spec fn Segment.nanometres(self) -> Int { (@end.station - @start.station).units }

@@ -11,22 +11,22 @@ fn check_pieces(pieces: [Piece]) fails Refusal {
   var length: Metres = 0
   for index, piece in pieces {
     if piece.length <= 0 { fail :no_length(index) }
-    if plans.is_too_tight(piece) { fail :too_tight(index) }
+    if is_too_tight(piece) { fail :too_tight(index) }
     length = length.checked_add(piece.length) else fail :too_long(index)
   }
 }
 
 fn check_winding(pieces: [Piece]) fails Refusal {
-  proved require every piece in pieces { piece.length > 0 and plans.fits_format(piece) }
+  proved require every piece in pieces { piece.length > 0 and fits_format(piece) }
   claim never panics
   claim succeeds == (total_winding(pieces) <= 100_000)
   claim if fails {
     fails :winds_too_much(index) and passes_winding_limit(pieces, index)
   }
 
-  var winding = 0
+  var total = 0
   for index, piece in pieces {
-    winding += plans.winding(piece)
-    if winding > max_winding { fail :winds_too_much(index) }
+    total += winding(piece)
+    if total > max_winding { fail :winds_too_much(index) }
   }
 }

@@ -52,7 +52,7 @@ fn lay_road(start: Pose, pieces: [Piece]) -> Road fails Refusal {
 fn lay_piece(index: Size, piece: Piece, start: Joint, edit segments: List<Segment>) -> Joint
     fails Refusal {
   proved require leads_to(segments, start)
-  proved require piece.length > 0 and plans.fits_format(piece)
+  proved require piece.length > 0 and fits_format(piece)
   proved require (start.station + piece.length).units <= Int.max_value()
   claim never panics
   claim if fails { fails :leaves_grid(named) and named == index }
@@ -61,13 +61,13 @@ fn lay_piece(index: Size, piece: Piece, start: Joint, edit segments: List<Segmen
   claim if succeeds { extends(segments, old segments, index, start, result) }
 
   var joint = start
-  for shape in plans.split(piece) {
+  for part in split(piece) {
     // Each segment starts on the joint that the last one ended on.
     invariant leads_to(segments, joint)
     invariant _rest.piece == piece and joint.station == start.station + _rest.done
     decreases (piece.length - joint.station + start.station).units
 
-    segment = Segment.new(index, joint, shape)
+    segment = Segment.new(index, joint, part)
     if not segment.is_on_grid() { fail :leaves_grid(index) }
     joint = segment.end
     segments.push(segment)

@@ -6,7 +6,7 @@ part of spirals
 // In nanometres.
 spec fn total_length(pieces: [Piece]) -> Int { pieces.sum(piece => piece.length.units) }
 
-spec fn total_winding(pieces: [Piece]) -> Int { pieces.sum(piece => plans.exact_winding(piece)) }
+spec fn total_winding(pieces: [Piece]) -> Int { pieces.sum(piece => exact_winding(piece)) }
 
 // Whether it's the first piece that takes the sum of the windings past the limit.
 spec fn passes_winding_limit(pieces: [Piece], index: Size) -> Bool {
@@ -17,7 +17,7 @@ spec fn passes_winding_limit(pieces: [Piece], index: Size) -> Bool {
 // Whether no piece is of no length or too tight, and the road's length can be held.
 spec fn are_well_formed(pieces: [Piece]) -> Bool {
   total_length(pieces) <= Int.max_value()
-    and every piece in pieces { piece.length > 0 and plans.fits_format(piece) }
+    and every piece in pieces { piece.length > 0 and fits_format(piece) }
 }
 
 // ACCURACY.md puts the drift of n segments over L metres under (n + 1) (L + 1) 2^-82 m. The bound

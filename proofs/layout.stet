@@ -88,7 +88,7 @@ proof fn joints_agree(road: Road, segment: Segment, station: Metres) {
     (if station == span.start_station { has_joint(segment, station, span.start) })
       and (if station == span.end_station { has_joint(segment, station, span.end) })
   } by {
-    index = road.segments.find(segment) else 0
+    index = road.segments.find(segment) else never
     only_neighbours_meet(road.segments, index, road.firsts[piece], station)
     only_neighbours_meet(road.segments, index, road.firsts[piece + 1] - 1, station)
   }
