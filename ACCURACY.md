@@ -79,12 +79,21 @@ A stretch of the run takes the greatest of three bounds.
 - The same holds for a unit vector that's fixed to the body, with the sway of each end of the obstacle.
 
 ## A load's error bound
-| Source | Error |
-|-|-|
-| A stretch is set aside if its bound is within the `slack` of the best distance | 10 µm |
-| Front stations are whole nanometres, and no point of the body moves at over 1,000 times the front bogie's speed | 1 µm |
-| The chord between the bogies is up to 2^-48 m short, so the axis is off by under 2^-47.3 radians. That's under 0.01 nm at a corner. The third bound feels it at the obstacle, up to 708,000 km away, and by under half as much again in its sway | Under 7 µm |
-| Rounding | Under 0.01 µm |
-| Drift: the road's own moves the body, and turns it, by at most the road's bound each. Between the bogies, each segment turns the axis by under 2^-79 radians, which is under 2^-18 nm at the obstacle | Twice the road's bound, and 1 nm for each 2^18 segments |
+The names are those in inner/error_bounds.stet, apart from the first. A search can end above the true distance for these reasons:
 
-So a search ends less than 19 µm and the drift above the true distance. If it ends that close to zero the body may have touched, so zero is given. The distance that it ends on is a real placing's, and so is under the truth by less than 1 µm and the drift. The bound is the sum of the two.
+| Name | Source | Allowed for |
+|-|-|-|
+| `passage.slack` | A stretch is set aside if its bound is within this of the best distance | 10 µm |
+| `station_error` | Front stations are whole nanometres, and no point of the body moves at over 1,000 times the front bogie's speed | 1 µm |
+| `axis_error` | The chord between the bogies is up to 2^-48 m short, so the axis is off by under 2^-47.3 radians. That's under 0.01 nm at a corner. The third bound feels it at the obstacle, up to 708,000 km away, and by under half as much again in its sway | 7 µm |
+| `rounding_error` | Rounding comes to under 0.01 µm | 1 µm |
+| `load_drift` | The road's own drift moves the body, and turns it, by at most the road's bound each. Between the bogies, each segment turns the axis by under 2^-79 radians, which is under 2^-18 nm at the obstacle | Twice the road's bound, and 1 nm for each 2^18 segments (`segments_per_nanometre`) |
+
+So a search ends less than 19 µm and the drift above the true distance, which is `most_overstated`. If it ends that close to zero the body may have touched, so zero is given. It can end below the true distance for these:
+
+| Name | Source | Allowed for |
+|-|-|-|
+| `placing_error` | The distance that it ends on is a real placing's, so only that placing's axis and rounding count | 1 µm |
+| `load_drift` | As above | As above |
+
+Those make `most_understated`, and the bound is the sum of the two.

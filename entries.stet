@@ -94,7 +94,7 @@ pub fn Run.entry(self, obstacle: Obstacle, margin: Metres) -> LoadEntry fails Qu
 
   // No entry clears an obstacle that the body might bring within the margin, at any moment.
   claim if succeeds and result.is_clear {
-    passage.keeps_away(@course, Target.new(obstacle), margin + 0.00001)
+    passage.keeps_away(@course, Target.new(obstacle), margin + promised_slack)
   }
 
   claim if succeeds and is_whole_millimetres(margin) and @error_bound < 0.0005 {
@@ -110,21 +110,6 @@ pub fn Run.entry(self, obstacle: Obstacle, margin: Metres) -> LoadEntry fails Qu
     body_point: found.body_point,
     obstacle_point: found.obstacle_point,
   }
-}
-
-spec fn is_whole_millimetres(length: Metres) -> Bool {
-  length >= 0 and length.units % 1_000_000 == 0
-}
-
-// Whether it's the nearest whole millimetre, or the greater of two that are equally near.
-spec fn is_figure_for(figure: Metres, distance: Metres) -> Bool {
-  is_whole_millimetres(figure) and distance - 0.0005 < figure <= distance + 0.0005
-}
-
-// Whether the text is just this figure, in metres with three decimals, and this verdict.
-spec fn shows(text: Str, figure: Metres, is_clear: Bool) -> Bool {
-  verdict = if is_clear { " m, clear" } else { " m, not clear" }
-  text == fixed_point_text(figure.units / 1_000_000, 3) + verdict
 }
 
 fn figure_of(distance: Metres) -> Metres {

@@ -58,8 +58,11 @@ pub type Run {
   course: Course,
 }
   claim @last_station == @road.length
-  claim @touch >= 0.000019 and @touch + 0.000001 <= @error_bound <= 10_000
+  claim covers_load_errors(@touch, @error_bound)
   claim @first_station == @course.first_station and @last_station == @course.last_station
+
+  // This is far more than any road gives, and only keeps sums from overflowing.
+  claim @error_bound <= 10_000
 
 pub fn Run.new(road: Road, load: Load) -> Run fails RunRefusal {
   from road
@@ -102,10 +105,8 @@ pub fn Run.new(road: Road, load: Load) -> Run fails RunRefusal {
 
   course = Course.new(road.segments, stages, road.length, load) else fail :too_short
 
-  // ACCURACY.md works these figures out.
-  drift = road.error_bound * 2 + Metres.units(road.segments.size >> 18)
-  touch = passage.slack + 0.000009 + drift
-  error_bound = touch + 0.000001 + drift
+  touch = most_overstated(road)
+  error_bound = touch + most_understated(road)
   Run {
     first_station: course.first_station,
     last_station: course.last_station,
@@ -143,12 +144,12 @@ pub fn Run.clearance(self, obstacle: Obstacle, margin: Metres) -> LoadClearance 
 
   // Unless it gives zero, no moment is overlooked that's nearer by more than the search's slack.
   claim if succeeds and result.distance > 0 {
-    passage.keeps_away(@course, Target.new(obstacle), result.distance - 0.00001)
+    passage.keeps_away(@course, Target.new(obstacle), result.distance - promised_slack)
   }
 
   // So the bounds put a clear obstacle beyond the margin at every moment, with room for rounding.
   claim if succeeds and result.is_clear {
-    passage.keeps_away(@course, Target.new(obstacle), margin + 0.00001)
+    passage.keeps_away(@course, Target.new(obstacle), margin + promised_slack)
   }
 
   if margin < 0 { fail :negative_margin }
@@ -167,17 +168,6 @@ pub fn Run.clearance(self, obstacle: Obstacle, margin: Metres) -> LoadClearance 
     body_point: if touches { obstacle_point } else { closest.point.to_point() },
     obstacle_point,
   }
-}
-
-// Whether its distance is the one that's measured at its placing, or zero for a miss that's within
-// the error bound.
-spec fn Run.has_measured(self, obstacle: Obstacle, found: LoadClearance) -> Bool {
-  station = found.placing.front_station
-  if not (obstacle.is_on_grid() and @course.has(station)) { return false }
-
-  view = passage.view_at(@course, Target.new(obstacle), station)
-  if found.distance == 0 { return view.distance < @error_bound }
-  found.distance == view.distance and found.body_point == view.point.to_point()
 }
 
 fn Run.placing_of(self, body: Body) -> Placing {

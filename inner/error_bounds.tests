@@ -1,5 +1,5 @@
 // The last row is the road that test/longest_road.stet builds.
-test error_bound_of {
+test road_error_bound {
   0.000000001, 1           => 0.000000002
   40_000_000, 100_000_000  => 0.000000002
   9_000_000_000, 537_299   => 0.000000002

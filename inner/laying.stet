@@ -36,7 +36,7 @@ fn lay_road(start: Pose, pieces: [Piece]) -> Road fails Refusal {
   }
 
   tree = Tree.new(segments.map(segment => segment.outline()))
-  error_bound = error_bound_of(joint.station, segments.size)
+  error_bound = road_error_bound(joint.station, segments.size)
   Road {
     spans,
     length: joint.station,

@@ -27,6 +27,17 @@ spec fn just_covers_drift(bound: Metres, length: Metres, segment_count: Int) -> 
   (bound.units - 2) * (1 << 82) <= drift < (bound.units - 1) * (1 << 82)
 }
 
+// README.md's 0.01 mm. The claims don't use `passage.slack`, since raising that would then loosen
+// them, where it ought to make their proofs fail.
+const promised_slack: Metres = 0.00001
+
+// Whether a run allows for each row of ACCURACY.md's tables for a load, apart from the drift.
+spec fn covers_load_errors(touch: Metres, error_bound: Metres) -> Bool {
+  micrometre: Metres = 0.000001
+  (stations, axis, rounding, placing) = (micrometre, micrometre * 7, micrometre, micrometre)
+  touch >= promised_slack + stations + axis + rounding and error_bound >= touch + placing
+}
+
 // What a clearance or an entry is refused for, if anything.
 spec fn fault_in(obstacle: Obstacle, margin: Metres) -> QueryError? {
   if margin < 0 { return :negative_margin }
@@ -87,4 +98,30 @@ spec fn Road.is_measured_at(
     and nearest.station == segment.station_at(place.at)
     and nearest.pose == segment.pose_at(place.at)
     and nearest.distance == units.to_metres(place.squared_distance.root())
+}
+
+// Whether its distance is the one that's measured at its placing, or zero for a miss that's within
+// the error bound.
+spec fn Run.has_measured(self, obstacle: Obstacle, found: LoadClearance) -> Bool {
+  station = found.placing.front_station
+  if not (obstacle.is_on_grid() and @course.has(station)) { return false }
+
+  view = passage.view_at(@course, Target.new(obstacle), station)
+  if found.distance == 0 { return view.distance < @error_bound }
+  found.distance == view.distance and found.body_point == view.point.to_point()
+}
+
+spec fn is_whole_millimetres(length: Metres) -> Bool {
+  length >= 0 and length.units % 1_000_000 == 0
+}
+
+// Whether it's the nearest whole millimetre, or the greater of two that are equally near.
+spec fn is_figure_for(figure: Metres, distance: Metres) -> Bool {
+  is_whole_millimetres(figure) and distance - 0.0005 < figure <= distance + 0.0005
+}
+
+// Whether the text is just this figure, in metres with three decimals, and this verdict.
+spec fn shows(text: Str, figure: Metres, is_clear: Bool) -> Bool {
+  verdict = if is_clear { " m, clear" } else { " m, not clear" }
+  text == fixed_point_text(figure.units / 1_000_000, 3) + verdict
 }
