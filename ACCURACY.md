@@ -61,8 +61,8 @@ Over a stretch of length h, let `turn` be K h. Let `wobble` be 3 D h^2 / B, or a
 - **Seen from the ground,** a point of the body that's r from the front bogie has M <= K + (|w'| + w^2) r. It strays by at most `turn` h / 8 + (`wobble` + `turn`^2 / 4) r.
 - **Seen from the body,** a point q on the ground has M <= |a'| + |w'| |q| + |w| |q'|. If it ends up m from where it began, |q'| <= m / h + M h / 2. With `turn` <= 1/2, it strays by at most 1.5 `wobble` (|q| + h + B) + `turn` m / 3, where q is its first place. That's zero at the centre of an arc.
 
-## Corners
-A nanometre of the tightest bend makes K and D as great as they can be, though it hardly turns the road. Smaller figures will do.
+## Kinks
+A *kink* is a bend that's very short. A nanometre of the tightest bend makes K and D as great as they can be, though it hardly turns the road. Smaller figures will do.
 
 Take any range of curvature as usual, and let K and D be that range's. Let e be how far the road's curvature is outside it. Let S be the integral of e over all the road that's under the load during a stretch, and S' the sum of its integrals over the road that each bogie covers. Curvature enters the limits above in just two ways.
 

@@ -149,12 +149,12 @@ That prints `From the line: 10.000 m, clear` and `From the load: 4.326 m, not cl
 ACCURACY.md argues by hand for the error bounds and the estimates, which it calls lower bounds.
 - That the road runs the way its headings point, and that a piece bends as its radii say.
 - That positions and distances are within the error bound of the true curve's, and that `side` and `obstacle_point` are right. The tests compare the package with 80-digit reference values, and with a plain version on random roads.
-- That a search's estimates are never too high. If one were, a nearer place could be missed. A road's are tried on sizes from a nanometre to the whole grid, and around centres of curvature. A load's are tried on random runs, with and without corners.
+- That a search's estimates are never too high. If one were, a nearer place could be missed. A road's are tried on sizes from a nanometre to the whole grid, and around centres of curvature. A load's are tried on random runs, with and without kinks.
 - That a load's placings, distances and nearest points are within its error bound, and that a touch gives zero. The tests compare them with a plain version, on random loads and roads as tight as they can steer.
 - That sections which overlap by six fifths of the spacing miss nothing. The tests compare them with the whole route, on random loads and routes.
 - That the digits are the same everywhere. tests/digits.tests pins 3,000 drawn answers for roads and 300 for loads, and which of several equally near places is given.
 
-`stet test --scripts` also checks those digits in optimized, Wasm and JavaScript builds, assesses a load against 10,000 obstacles, times a wall beside 1,000 slight corners, builds roads that wind as much as they may, and builds a road of 9 million km, which takes 3 GB.
+`stet test --scripts` also checks those digits in optimized, Wasm and JavaScript builds, assesses a load against 10,000 obstacles, times a wall beside 1,000 slight kinks, builds roads that wind as much as they may, and builds a road of 9 million km, which takes 3 GB.
 
 ## Speed
 **Build natively if you can. In a browser, choose Wasm, and not plain JavaScript,** which takes about 70 times as long over a load's entry. Keep plain JavaScript for a few questions about a short road. All three give the same digits. A web page is plain JavaScript unless you move its work to Wasm, as `stet doc BROWSER.wasm` shows.
@@ -178,6 +178,6 @@ stet run bench/main.stet --wasm --release
 stet build bench/main.stet --js tmp/js && node tmp/js/main.js 3000
 ```
 
-The times that follow are all native. A wall that's many kilometres long takes time in proportion to the road in and around the rectangle that it's the diagonal of, which is up to 40 ms from that route's line. The slowest survey that was tried, with a load of 600 m on a route that weaves every 40 m, took 18 s. A load passes a wall of 10 km beside a straight in under a millisecond. With a slight corner every 10 m of that straight, given as a tiny bend, it takes under 0.2 s.
+The times that follow are all native. A wall that's many kilometres long takes time in proportion to the road in and around the rectangle that it's the diagonal of, which is up to 40 ms from that route's line. The slowest survey that was tried, with a load of 600 m on a route that weaves every 40 m, took 18 s. A load passes a wall of 10 km beside a straight in under a millisecond. With a slight kink every 10 m of that straight, given as a tiny bend, it takes under 0.2 s.
 
 **A road of very many short bends can still be slow,** if the load comes about equally near one obstacle at each of them, as it does beside a long wall. That takes up to about 0.5 ms for each piece. With 10 km of road that wiggles left and right in 150,000 arcs of 5 and 10 cm, the wall took from 17 to 71 s, depending on the load. With a bend of 1 cm after every 10 cm of straight, it took up to 50 s.

@@ -2,7 +2,7 @@ import random
 import ../spirals { course_of }
 import ../tests/common { road_of }
 import ../tests/drawn { any_metres, any_obstacle_around }
-import ../tests/drawn_loads { any_corners_on, any_load }
+import ../tests/drawn_loads { any_kinks_on, any_load }
 import ../tests/drawn_stretches { any_stretch, each_kind_of_road_for, steps }
 import ./piece { Bend }
 import ./target { Obstacle }
@@ -33,11 +33,11 @@ fn any_level_pair(spacing: Metres, edit rng: random.Rng) -> (Bend, Obstacle) {
 
 // Where the distance is level, nothing but a close bound can set a stretch aside. So this limits
 // how many placings a search has to try, on any machine.
-test "slight corners don't make a search halve a quarter of the spacing" (seed: u64) {
+test "slight kinks don't make a search halve a quarter of the spacing" (seed: u64) {
   var rng = random.new(seed)
   load = any_load(edit rng)
   (usual, obstacle) = any_level_pair(load.spacing, edit rng)
-  road = road_of(any_corners_on(usual, 2, load, edit rng))
+  road = road_of(any_kinks_on(usual, 2, load, edit rng))
   course = course_of(road, load)
   (target, length) = (Target.new(obstacle), load.spacing.div(4, :down))
   for _ in 0..20 {

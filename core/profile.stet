@@ -56,8 +56,8 @@ pub fn bending_under(stages: [Stage], rear: Track, front: Track, spacing: Metres
   passed = stages_on(stages, under)
   plain = curvatures_of(passed, under).bending()
 
-  // Without a corner, the rest would gain little, and slow an ordinary survey.
-  if travel == 0 or not has_corner(passed) { return plain }
+  // Without a kink, the rest would gain little, and slow an ordinary survey.
+  if travel == 0 or not has_kink(passed) { return plain }
 
   longest = passed.max_by(stage => stage.length_on(under)) else panic("there's at least one")
   usual = longest.curvatures_on(under)
@@ -75,7 +75,7 @@ pub fn bending_under(stages: [Stage], rear: Track, front: Track, spacing: Metres
 }
 
 // Whether there are several pieces, and one is under an eighth as long as another.
-fn has_corner(stages: [Stage]) -> Bool {
+fn has_kink(stages: [Stage]) -> Bool {
   if stages.size < 3 { return false }
 
   var shortest = stages[0].piece.length, longest = shortest

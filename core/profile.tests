@@ -25,7 +25,7 @@ test sixty_fourths {
 }
 
 // What bogies 32 m apart feel on their way, in 1,024ths, rounded down. The road is an arc of 4 of
-// those, with a corner at station 100 that turns 1/16 of a radian further.
+// those, with a kink at station 100 that turns 1/16 of a radian further.
 fn felt(rear_from: Metres, travel: Metres) -> (Int, Int) {
   stages = [
     Stage.new(Piece.arc(100, :left(256)), 0, 100),
@@ -40,7 +40,7 @@ fn felt(rear_from: Metres, travel: Metres) -> (Int, Int) {
 }
 
 test felt {
-  // The corner isn't under the load, or is between the bogies.
+  // The kink isn't under the load, or is between the bogies.
   20, 8      => (4, 0)
   80, 8      => (8, 4)
   80, 0.1    => (8, 4)

@@ -149,8 +149,8 @@ pub fn Segment.pose_at(self, at: Fraction) -> Pose {
   Pose { point: @position_at(at).to_point(), heading: to_radians(@heading_at(at)) }
 }
 
-// The lowest and highest corners of a rectangle that holds the whole curve.
-pub fn Segment.corners(self) -> (Vector, Vector) {
+// The low and high limits of x and y, which make a rectangle that holds the whole curve.
+pub fn Segment.extent(self) -> (Vector, Vector) {
   claim never panics
   claim result.0.is_near_grid() and result.1.is_near_grid()
   claim result.0.x <= @end.position.x <= result.1.x and result.0.y <= @end.position.y <= result.1.y
@@ -166,9 +166,9 @@ pub fn Segment.corners(self) -> (Vector, Vector) {
 
 pub fn Segment.outline(self) -> Rectangle {
   claim never panics
-  claim result.holds(@corners().0) and result.holds(@corners().1)
+  claim result.holds(@extent().0) and result.holds(@extent().1)
 
-  (low, high) = @corners()
+  (low, high) = @extent()
   Rectangle.around(low, high)
 }
 
@@ -176,7 +176,7 @@ pub fn Segment.is_on_grid(self) -> Bool {
   claim never panics
   claim if result { @end.position.is_on_grid() }
 
-  (low, high) = @corners()
+  (low, high) = @extent()
   low.to_point().is_on_grid() and high.to_point().is_on_grid()
 }
 

@@ -37,10 +37,11 @@ pub fn Sway.new(travel: Metres, bending: Bending, spacing: Metres) -> Sway? {
   change = product(bending.spread, length)
   if change > one { return none }
 
-  // The bogies work against each other far less on a bend whose radius is twice the spacing or
-  // more.
-  spread = product(product(change, length), reciprocal(spacing))
-  wobble = if product(tightest, from_metres(spacing)) <= one / 2 { spread / 2 } else { spread * 3 }
+  // This is ACCURACY.md's D h^2 / B. The bogies work against each other far less on a bend whose
+  // radius is twice the spacing or more.
+  base_wobble = product(product(change, length), reciprocal(spacing))
+  is_wide_bend = product(tightest, from_metres(spacing)) <= one / 2
+  wobble = if is_wide_bend { base_wobble / 2 } else { base_wobble * 3 }
   if wobble > one / 4 { return none }
   Sway { length, turn, wobble }
 }

@@ -84,14 +84,14 @@ test "neither a corner nor the heading strays too far on the tightest reverse be
   }
 }
 
-// A random stretch seldom has a bogie meet a sharp corner halfway, where that counts for most.
-test "nothing strays too far as a bogie crosses a corner, or as one lies between the bogies" {
+// A random stretch seldom has a bogie meet a sharp kink halfway, where that counts for most.
+test "nothing strays too far as a bogie crosses a kink, or as one lies between the bogies" {
   spacing: Metres = each(1, 40)
   load = Load.new(0, spacing, 0, 0)
   least = tightest_radius(load)
   usual = Piece.arc(spacing * 2, each(Bend.straight, :left(least), :right(least)))
-  corner = Piece.arc(spacing.div(each(10_000, 100), :down), :left(least))
-  road = road_of([usual, corner, usual])
+  kink = Piece.arc(spacing.div(each(10_000, 100), :down), :left(least))
+  road = road_of([usual, kink, usual])
   course = course_of(road, load)
   stride = spacing.div(each(200, 40), :down)
   for twentieths in 0..25 {

@@ -53,9 +53,9 @@ pub fn any_pieces_for(load: Load, edit rng: Rng) -> List<Piece> {
   pieces
 }
 
-// About six spacings of one curve, with a corner every so often. A corner is an arc or a spiral
+// About six spacings of one curve, with a kink every so often. A kink is an arc or a spiral
 // that's as tight as the load can steer, or nearly, and up to 2^bits nanometres long.
-pub fn any_corners_on(usual: Bend, bits: Int, load: Load, edit rng: Rng) -> List<Piece> {
+pub fn any_kinks_on(usual: Bend, bits: Int, load: Load, edit rng: Rng) -> List<Piece> {
   least = tightest_radius(load)
   var pieces = List<Piece>(), length: Metres = 0
   while length < load.spacing * 6 {
@@ -68,11 +68,11 @@ pub fn any_corners_on(usual: Bend, bits: Int, load: Load, edit rng: Rng) -> List
   pieces
 }
 
-// Corners from a nanometre to a metre long, on a straight or an arc, or among any other pieces.
-pub fn any_cornered_pieces_for(load: Load, edit rng: Rng) -> List<Piece> {
+// Kinks from a nanometre to a metre long, on a straight or an arc, or among any other pieces.
+pub fn any_kinked_pieces_for(load: Load, edit rng: Rng) -> List<Piece> {
   least = tightest_radius(load)
   usual = any_tight_bend(least, edit rng)
-  pieces = any_corners_on(usual, rng.between(10, 30), load, edit rng)
+  pieces = any_kinks_on(usual, rng.between(10, 30), load, edit rng)
   if rng.below(2) == 0 { return pieces }
 
   pieces.map(piece => {
@@ -93,9 +93,8 @@ pub fn any_extreme_road_for(load: Load, edit rng: Rng, heading: Radians) -> Road
   Road.new(Pose { point: far_out, heading }, pieces)
 }
 
-// The limits on a load's sway are worked out in another way where a road has corners.
-pub fn any_cornered_road_for(load: Load, edit rng: Rng) -> Road {
-  Road.new(any_start(edit rng), any_cornered_pieces_for(load, edit rng))
+pub fn any_kinked_road_for(load: Load, edit rng: Rng) -> Road {
+  Road.new(any_start(edit rng), any_kinked_pieces_for(load, edit rng))
 }
 
 pub fn any_placing(run: Run, edit rng: Rng) -> Placing {

@@ -5,18 +5,14 @@ import spirals { Load, Metres, Road }
 import ../core/body { Body }
 import ../core/course { Course }
 import ./drawn { any_length, any_metres }
-import ./drawn_loads { any_cornered_road_for, any_road_for }
+import ./drawn_loads { any_kinked_road_for, any_road_for }
 
 // A stretch is looked at where it starts, and after each of this many even steps.
 pub const steps = 8
 
-// The limits are worked out in another way where a road has corners, so this tries both kinds.
+// The limits are worked out in another way where a road has kinks, so this tries both kinds.
 pub fn each_kind_of_road_for(load: Load, edit rng: Rng) -> Road {
-  if each(false, true) {
-    any_cornered_road_for(load, edit rng)
-  } else {
-    any_road_for(load, edit rng)
-  }
+  if each(false, true) { any_kinked_road_for(load, edit rng) } else { any_road_for(load, edit rng) }
 }
 
 pub fn bodies_along(course: Course, start: Metres, stride: Metres) -> List<Body> {

@@ -3,7 +3,7 @@
 import random { Rng }
 import spirals { Load, Obstacle, Piece, Placing, Road, Run }
 import ./drawn { any_metres, any_start }
-import ./drawn_loads { any_cornered_pieces_for, any_load, any_obstacle_near, any_pieces_for }
+import ./drawn_loads { any_kinked_pieces_for, any_load, any_obstacle_near, any_pieces_for }
 import ./plain { Spot }
 import ./plain_load { PlainRun }
 
@@ -68,9 +68,9 @@ test "clearances agree with the plain version" (seed: u64) {
   for _ in 0..3 { trial.check_clearance(run, any_obstacle_near(run, edit rng)) }
 }
 
-test "clearances agree with the plain version on roads with corners" (seed: u64) {
+test "clearances agree with the plain version on roads with kinks" (seed: u64) {
   var rng = random.new(seed)
-  trial = any_trial(any_cornered_pieces_for, edit rng)
+  trial = any_trial(any_kinked_pieces_for, edit rng)
   run = Run.new(trial.road, trial.load)
   trial.check_clearance(run, any_obstacle_near(run, edit rng))
 }

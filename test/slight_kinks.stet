@@ -1,4 +1,4 @@
-// Asks about obstacles that stay level with a load while it passes 1,000 slight corners. Each
+// Asks about obstacles that stay level with a load while it passes 1,000 slight kinks. Each
 // answer has to take under 3 s.
 
 import spirals { Bend, Load, Metres, Obstacle, Piece, Point, Road, Run }
