@@ -69,7 +69,7 @@ Take any range of curvature as usual, and let K and D be that range's. Let e be 
 - **As one of the two means.** Its weights are 2 c c' / B^2, which is at most 2 / B. So for the means, and for C and w, which come from them, K and D grow by at most 2 S / B.
 - **At a bogie.** There e adds to the front bogie's acceleration and to |a'|, and e v adds to |b'|, whose integral by the front station is that of e by the rear one. An acceleration whose integral is J makes something stray by at most J h / 4, and moves its velocity from the mean by at most J, just as the limits allow for a steady one of 2 J / h. So 2 S' / h more of K covers the front bogie. B |w'| gains at most 2 S' / (C^2 h), and as much more of D covers both that and |a'|.
 
-So the limits hold with 2 S / B + 2 S' / h added to the usual range's K and D. The code rounds that up, and takes each figure only if it's less than the plain one. Nothing is left out of the road, so the error bound is the same.
+So the limits hold with 2 S / B + 2 S' / h added to the usual range's K and D. In core/profile.stet, `bending_by_turn` works that out, with S as `turn_under_load` and S' as `turn_at_bogies`, and rounds it up. `bending_under` takes each figure only if it's less than the one for the whole range of curvature. Nothing is left out of the road, so the error bound is the same.
 
 ## The lower bounds of a load's search
 A stretch of the run takes the greatest of three bounds.

@@ -34,7 +34,8 @@ pub fn Stage.new(piece: Piece, start: Metres, end: Metres) -> Stage {
 // The road between two stations.
 pub data Track { from: Metres, to: Metres }
 
-// The curvature that a load feels: how great it can be, and how much it can vary.
+// The curvature that a load feels: how great it can be, and how much it can vary. ACCURACY.md calls
+// those K and D.
 pub data Bending { tightest: Fixed, spread: Fixed }
 
 pub spec fn Bending.is_sound(self) -> Bool {
@@ -43,39 +44,33 @@ pub spec fn Bending.is_sound(self) -> Bool {
 
 // What a load feels while its bogies cover these tracks. The stages are a whole road's, in order.
 //
-// A piece that's very short hardly turns the load, however tight it is. So the longest piece's
-// curvature is taken as usual, and the others count by how far they turn the road beyond that.
-// ACCURACY.md shows that this can stand in for the whole range of curvature under the load.
+// The whole range of curvature under the load always gives true limits. Past a kink, which is a
+// very short bend, there's a second way to get them, and each figure is the lesser of the two.
 pub fn bending_under(stages: [Stage], rear: Track, front: Track, spacing: Metres) -> Bending {
   proved require stages.size > 0 and spacing > 0 and rear.from >= 0 and 0 <= front.from <= front.to
   claim never panics
   claim terminates
   claim result.is_sound()
 
-  (under, travel) = (Track { from: rear.from, to: front.to }, front.to - front.from)
+  under = Track { from: rear.from, to: front.to }
   passed = stages_on(stages, under)
-  plain = curvatures_of(passed, under).bending()
-
-  // Without a kink, the rest would gain little, and slow an ordinary survey.
-  if travel == 0 or not has_kink(passed) { return plain }
-
-  longest = passed.max_by(stage => stage.length_on(under)) else panic("there's at least one")
-  usual = longest.curvatures_on(under)
-  crossed = excess_turn(passed, rear, usual) + excess_turn(passed, front, usual)
-
-  // Each division may lose a step.
-  steps = excess_turn(passed, under, usual) * 2 / spacing.units + crossed * 2 / travel.units + 2
-  if steps > plain.spread.coarse_steps() { return plain }
-
-  extra = Fixed.from_coarse_steps(Int(steps))
-  Bending {
-    tightest: min(plain.tightest, usual.bending().tightest + extra),
-    spread: min(plain.spread, usual.bending().spread + extra),
+  by_range = curvatures_of(passed, under).bending()
+  if may_have_kink(passed) and bending_by_turn(passed, rear, front, spacing) is some(by_turn) {
+    Bending {
+      tightest: min(by_range.tightest, by_turn.tightest),
+      spread: min(by_range.spread, by_turn.spread),
+    }
+  } else {
+    by_range
   }
 }
 
-// Whether there are several pieces, and one is under an eighth as long as another.
-fn has_kink(stages: [Stage]) -> Bool {
+// Whether the second way is worth its time, which would slow an ordinary survey. Both ways are true
+// on any road, so these two figures are rules of thumb, and nothing in ACCURACY.md rests on them.
+// - A kink interrupts the road, so it comes with a piece on each side. Two are just a joint.
+// - Unless a piece is far shorter than the longest, counting it by its turn gains little. An eighth
+//   leaves out most of an ordinary road's straights, spirals and arcs.
+fn may_have_kink(stages: [Stage]) -> Bool {
   if stages.size < 3 { return false }
 
   var shortest = stages[0].piece.length, longest = shortest
@@ -84,6 +79,41 @@ fn has_kink(stages: [Stage]) -> Bool {
   }
 
   shortest < longest.div(8, :down)
+}
+
+// A kink hardly turns the load, however tight it is. So the longest piece's curvature is taken as
+// usual, and the others count by how far they turn the road beyond that. It adds the
+// 2 S / B + 2 S' / h of ACCURACY.md's "Kinks", and returns none if that's too great to hold.
+fn bending_by_turn(stages: [Stage], rear: Track, front: Track, spacing: Metres) -> Bending? {
+  proved require stages.size > 0 and spacing > 0 and rear.from >= 0 and 0 <= front.from <= front.to
+  claim never panics
+  claim terminates
+  claim if result is some(bending) { bending.tightest >= 0 and bending.spread >= 0 }
+
+  under = Track { from: rear.from, to: front.to }
+  longest = stages.max_by(stage => stage.length_on(under)) else panic("there's at least one")
+  usual = longest.curvatures_on(under)
+
+  turn_under_load = excess_turn(stages, under, usual)                                    // S
+  turn_at_bogies = excess_turn(stages, rear, usual) + excess_turn(stages, front, usual)  // S'
+  from_load = try curvature_for(turn_under_load * 2, spacing)                            // 2 S / B
+  from_bogies = try curvature_for(turn_at_bogies * 2, front.to - front.from)             // 2 S' / h
+
+  Bending { tightest, spread } = usual.bending()
+  Bending { tightest: tightest + from_load + from_bogies, spread: spread + from_load + from_bogies }
+}
+
+// How far a road turns, as a curvature in coarse steps times a length in nanometres.
+type Turn = distinct i128
+
+// No less than the curvature that makes a turn over this length, or none if that's too great to
+// hold, as it is over no length.
+fn curvature_for(turn: Turn, length: Metres) -> Fixed? {
+  proved require 0 <= i128(turn) <= 1 << 112 and length >= 0
+  claim never panics
+
+  if length == 0 { return none }
+  Fixed.from_coarse_steps(try Int.of(i128(turn) / length.units + 1))
 }
 
 // The stages that a track lies on.
@@ -110,12 +140,11 @@ fn curvatures_of(stages: [Stage], track: Track) -> Curvatures {
 }
 
 // No less than the integral, along a track, of how far the curvature is outside the usual range.
-// It's in coarse steps of curvature times nanometres.
-fn excess_turn(stages: [Stage], track: Track, usual: Curvatures) -> i128 {
+fn excess_turn(stages: [Stage], track: Track, usual: Curvatures) -> Turn {
   proved require stages.size > 0 and track.from >= 0 and usual.are_sound()
   claim never panics
   claim terminates
-  claim 0 <= result <= 1 << 110
+  claim 0 <= i128(result) <= 1 << 110
 
   var turn: i128 = 0, done = track.from
   for stage in stages_on(stages, track) {
@@ -128,7 +157,7 @@ fn excess_turn(stages: [Stage], track: Track, usual: Curvatures) -> i128 {
     done = end
   }
 
-  turn
+  Turn(turn)
 }
 
 fn Stage.length_on(self, track: Track) -> Metres {
