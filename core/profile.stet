@@ -85,7 +85,8 @@ fn may_have_kink(stages: [Stage]) -> Bool {
 // usual, and the others count by how far they turn the road beyond that. It adds the
 // 2 S / B + 2 S' / h of ACCURACY.md's "Kinks", and returns none if that's too great to hold.
 fn bending_by_turn(stages: [Stage], rear: Track, front: Track, spacing: Metres) -> Bending? {
-  proved require stages.size > 0 and spacing > 0 and rear.from >= 0 and 0 <= front.from <= front.to
+  require stages.size > 0
+  proved require spacing > 0 and rear.from >= 0 and 0 <= front.from <= front.to
   claim never panics
   claim terminates
   claim if result is some(bending) { bending.tightest >= 0 and bending.spread >= 0 }
