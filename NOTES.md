@@ -14,6 +14,9 @@
 
 ## Other rules for roads
 - A road needs at least one piece, each piece needs a length above zero, and the whole length has to fit in a `Metres` (about 9 million km).
+- A road is refused first for a piece's length or tightness or for its whole length, then for winding too much, and last for leaving the grid. The refusal names the piece at fault.
+- A curve is judged by rectangles around it, so one that comes within 256 m of the grid's edge may be refused as leaving it.
+- A wall that's refused as beyond the grid is named by the end at fault, or by its first end if both are.
 - Curvature may jump between pieces, as from a straight into an arc. The heading can't.
 - A start heading may be any angle. Every heading that's returned is from -pi to pi.
 - A negative margin is refused before an obstacle that's off the grid, for a load too. A margin of zero is allowed.
@@ -25,4 +28,10 @@
 ## Other rules for loads
 - A run's first front station is rounded up to a nanometre. A straight that's exactly as long as the spacing has one placing.
 - A spiral is judged by the radius at each of its ends, however short it is.
+- The body may hang over the road's ends and the grid's edge.
+- Where several placings are equally near, the answer is always the same one.
+- A body that touches, crosses or covers an obstacle is at distance zero, and its two points are then the same. A miss by less than the error bound may be given as zero too.
 - At distance zero, the shared point is on the obstacle, and within the error bound of the body. The placing is one at which they touch, or all but touch, and needn't be the first or the deepest.
+
+## Other rules for entries
+- An entry's text gives its figure in metres, with three decimals and no thousands separators.
