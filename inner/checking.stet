@@ -10,6 +10,9 @@ fn check_pieces(pieces: [Piece]) fails Refusal {
 
   var length: Metres = 0
   for index, piece in pieces {
+    // Road.new's proof needs a far longer search without this.
+    invariant length.units == total_length(pieces[..index])
+
     if piece.length <= 0 { fail :no_length(index) }
     if is_too_tight(piece) { fail :too_tight(index) }
     length = length.checked_add(piece.length) else fail :too_long(index)

@@ -5,6 +5,7 @@ part of spirals
 // Road.new's claims say what this returns.
 fn lay_road(start: Pose, pieces: [Piece]) -> Road fails Refusal {
   proved require pieces.size > 0 and are_well_formed(pieces)
+  claim never panics
 
   if not start.point.is_on_grid() { fail :leaves_grid(0) }
 
